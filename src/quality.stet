@@ -1,0 +1,80 @@
+// What a person receives in a call, and the steps that give some of it up.
+
+pub type Stream = voices | speaker | thumbnails | screen
+
+// How good one side of a stream's quality is. A higher rank is better.
+pub table Level | rank: Int {
+  high          | 2
+  medium        | 1
+  low           | 0
+}
+
+pub type Count = u16
+
+pub data PerStream<T> { voices: T, speaker: T, thumbnails: T, screen: T }
+
+pub fn PerStream.of(self, stream: Stream) -> edit T {
+  match stream {
+    :voices => @voices
+    :speaker => @speaker
+    :thumbnails => @thumbnails
+    :screen => @screen
+  }
+}
+
+// `count` copies of a stream, such as eight thumbnails. `detail` is the size of a picture or the
+// richness of a voice, and `rate` is how often a frame or a packet of sound arrives.
+pub data Feed { count: Count, detail: Level = :high, rate: Level = :high }
+
+// All that one person receives.
+pub type Call = PerStream<Feed>
+
+// A cut is a ceiling, so it does nothing to a stream that's already at or below it. To drop a
+// stream, keep 0 of it.
+pub type Cut = detail(Level) | rate(Level) | keep(Count)
+
+pub data Step { stream: Stream, cut: Cut }
+
+pub spec fn is_no_better(lower: Call, upper: Call) -> Bool {
+  every stream: Stream {
+    lower.of(stream).count <= upper.of(stream).count
+      and lower.of(stream).detail.rank <= upper.of(stream).detail.rank
+      and lower.of(stream).rate.rank <= upper.of(stream).rate.rank
+  }
+}
+
+pub fn full_quality(counts: PerStream<Count>) -> Call {
+  claim every stream: Stream {
+    result.of(stream) == Feed { count: counts.of(stream), detail: :high, rate: :high }
+  }
+
+  PerStream {
+    voices: Feed { count: counts.voices },
+    speaker: Feed { count: counts.speaker },
+    thumbnails: Feed { count: counts.thumbnails },
+    screen: Feed { count: counts.screen },
+  }
+}
+
+pub fn Step.applied_to(self, call: Call) -> Call {
+  claim is_no_better(result, call)
+  claim every other: Stream { other == @stream or result.of(other) == call.of(other) }
+
+  var lowered = call
+  lowered.of(@stream) = call.of(@stream).after(@cut)
+  lowered
+}
+
+// A stream that nobody receives stays as it is, so a feed only changes if a person would notice.
+fn Feed.after(self, cut: Cut) -> Feed {
+  if @count == 0 { return self }
+  match cut {
+    :detail(level) => Feed { ..self, detail: worse(@detail, level) }
+    :rate(level) => Feed { ..self, rate: worse(@rate, level) }
+    :keep(most) => Feed { ..self, count: min(@count, most) }
+  }
+}
+
+fn worse(a: Level, b: Level) -> Level {
+  if a.rank <= b.rank { a } else { b }
+}
