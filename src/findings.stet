@@ -1,0 +1,90 @@
+// What a ladder does well and badly in one meeting: the speeds that each rung serves, the capacity
+// that it leaves unused, and what each step accomplishes.
+import ./costs { Total }
+import ./ladder { Rung, first_fit }
+import ./quality { Step }
+
+// The speeds at which the ladder stops at one rung: from its total up to, but not including,
+// `ceiling`. Full quality has no ceiling.
+pub data Band { rung: Size, total: Total, ceiling: Total? }
+
+pub fn Band.has(self, speed: Int) -> Bool {
+  @total <= speed and (@ceiling is not some(ceiling) or speed < ceiling)
+}
+
+// The most capacity that's left unused while something is being given up.
+pub fn Band.worst_waste(self) -> Int? { (try @ceiling) - 1 - @total }
+
+// Returns a band for each rung that the ladder ever stops at, fastest first. It never stops at a
+// rung that costs at least as much as one above it.
+pub fn bands_of(rungs: [Rung]) -> List<Band> {
+  claim result.is_empty() == rungs.is_empty()
+  claim every band in result { is_band_of(band, rungs) }
+
+  // The bands leave no gap, from any speed down to the cheapest rung's total.
+  claim is_unbroken(result)
+  claim if result.last() is some(slowest) {
+    every rung in rungs { slowest.total <= rung.total }
+  }
+
+  var bands = List<Band>()
+  for at, rung in rungs {
+    invariant bands.is_empty() == (at == 0)
+    invariant every band in bands { is_band_of(band, rungs) }
+    invariant is_unbroken(bands)
+    invariant if bands.last() is some(slowest) {
+      every higher in 0..at { slowest.total <= rungs[higher].total }
+    }
+
+    ceiling = bands.last()?.total
+    if ceiling is some(cheapest) and rung.total >= cheapest { continue }
+    bands.push(Band { rung: at, total: rung.total, ceiling })
+  }
+
+  bands
+}
+
+pub spec fn is_band_of(band: Band, rungs: [Rung]) -> Bool {
+  band.rung < rungs.size and band.total == rungs[band.rung].total and match band.ceiling {
+    some(ceiling) => band.total < ceiling
+      and every higher in 0..band.rung { ceiling <= rungs[higher].total }
+    none => band.rung == 0
+  }
+}
+
+pub spec fn is_unbroken(bands: [Band]) -> Bool {
+  (bands.size == 0 or bands[0].ceiling is none)
+    and every at in 1..bands.size { bands[at].ceiling == some(bands[at - 1].total) }
+}
+
+// At every speed in a band, the ladder stops at that band's rung.
+pub proof fn bands_agree_with_the_ladder(rungs: [Rung], speed: Int) {
+  claim every band in bands_of(rungs) {
+    if band.has(speed) { first_fit(rungs, speed) == some(band.rung) }
+  }
+}
+
+pub type Effect =
+  | saves(Total)
+  | no_stream      // The meeting doesn't have the stream, or an earlier step dropped it.
+  | already_lower  // The stream is already at or below what the step asks for.
+  | saves_nothing  // Quality falls, and the total stays the same.
+  | costs_more(Total)
+
+// What a step accomplishes, given the rungs on either side of it.
+pub fn effect_of(step: Step, above: Rung, below: Rung) -> Effect {
+  claim (result is :saves(_)) == (below.total < above.total)
+  claim if result is :saves(saving) { saving == above.total - below.total }
+
+  if below.total < above.total { return :saves(above.total - below.total) }
+  if below.total > above.total { return :costs_more(below.total - above.total) }
+  if below.call != above.call { return :saves_nothing }
+  if above.call.of(step.stream).count == 0 { :no_stream } else { :already_lower }
+}
+
+// Returns, for each step, whether it saves nothing in any of the meetings that have these rungs.
+pub fn useless_steps(step_count: Size, ladders: [List<Rung>]) -> List<Bool> {
+  require every rungs in ladders { rungs.size == step_count + 1 }
+
+  List.filled_by(step_count, at => ladders.all(rungs => rungs[at + 1].total >= rungs[at].total))
+}
