@@ -1,13 +1,10 @@
-// What the screen shows, and what each key does.
+// What the screen shows, and the keys that work on every page.
 import extra/term_ui as ui
 import ./app { App }
-import ./words
+import ./pages/ladder_page
 
 pub fn show(edit app: App) {
-  app.rung = ui.list("ladder", app.plan.steps.size + 1, app.rung, rung => {
-    ui.label(if rung == 0 { "Full quality" } else { words.step_name(app.plan.steps[rung - 1]) })
-  })
-
+  ladder_page.show(edit app)
   if ui.is_pressed(:char('q'), help: "quit") { ui.quit() }
   ui.key_help()
 }

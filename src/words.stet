@@ -1,4 +1,7 @@
 // How streams, qualities and steps are named for people.
+import extra/tui
+import ./findings { Band }
+import ./plan { Meeting }
 import ./quality { Level, Step, Stream }
 
 pub table stream_name(stream: Stream) -> Str {
@@ -45,6 +48,26 @@ pub fn step_name(step: Step) -> Text {
   }
 
   "{stream_name(step.stream)} {change}"
+}
+
+// A rung is named for the step that leads to it.
+pub fn rung_name(steps: [Step], rung: Size) -> Text {
+  if rung == 0 { "Full quality" } else { step_name(steps[rung - 1]) }
+}
+
+pub fn speed(kbps: Int) -> Text { "{kbps.with_commas()} kbit/s" }
+
+pub fn speeds(band: Band) -> Text {
+  ceiling = band.ceiling else return "{band.total.with_commas()} or more"
+  "{band.total.with_commas()} to {(ceiling - 1).with_commas()}"
+}
+
+// A meeting's name, cut to share a line with other things.
+pub fn short_name(meeting: Meeting) -> Text { tui.truncate(meeting.name, 16) }
+
+// Points at what's selected, in a way that needs no color and doesn't change its width.
+pub fn marked(text: Str, is_selected: Bool) -> Text {
+  if is_selected { "▸{text}" } else { " {text}" }
 }
 
 expect step_name(Step { stream: :speaker, cut: :detail(:low) }) == "Speaker to 180p"

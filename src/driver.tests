@@ -1,0 +1,34 @@
+// Runs the interface with no terminal, for the tests of each page.
+import extra/term_ui as ui
+import extra/tui { Frame }
+import ./app { App }
+import ./plan { Plan }
+import ./sample
+import ./view
+
+pub const up = "\x1b[A"
+pub const down = "\x1b[B"
+pub const right = "\x1b[C"
+pub const left = "\x1b[D"
+
+pub data Driver { app: App, session: ui.Session }
+
+pub fn Driver.new(plan: Plan = sample.starting_plan, size: (Int, Int) = (80, 24)) -> Driver {
+  Driver { app: App { plan }, session: ui.Session.new(size) }
+}
+
+pub fn Driver.render(edit self) -> Frame {
+  edit app = @app
+  @session.render((edit provider) => with ui.View = edit provider { view.show(edit app) })
+}
+
+// Types the keys, and returns the screen's text with each run of spaces shortened to one.
+pub fn Driver.press(edit self, keys: Str) -> Text {
+  @session.send_keys(keys, uses_alt: false)
+  @render().text().lines().map(line => line.words().list().join(" ")).join("\n")
+}
+
+pub fn screen_after(keys: Str) -> Text {
+  var driver = Driver.new()
+  driver.press(keys)
+}
