@@ -1,8 +1,20 @@
 // The state of the interface, and what the engineer can do to it. There are no ports here.
 import ./ladder { Rung, rungs_for }
 import ./plan { Meeting, Plan }
+import ./quality { Step }
 
-pub data App { plan: Plan, rung: Size = 0, meeting: Size = 0 }
+pub type Dialog = new_step(selected: Size)
+
+pub data App {
+  plan: Plan,
+  // The plan as it was before each change, oldest first.
+  history: List<Frozen<Plan>> = [],
+  rung: Size = 0,
+  meeting: Size = 0,
+  dialog: Dialog? = none,
+  // A message that's shown until the next key.
+  notice: Text = "",
+}
 
 pub fn App.current_meeting(self) -> read Meeting { @plan.meetings[@meeting] }
 
@@ -10,4 +22,48 @@ pub fn App.rungs(self) -> List<Rung> { rungs_for(@plan, @current_meeting()) }
 
 pub fn App.turn_meeting(edit self, by: Int) {
   @meeting = (@meeting + by).floor_mod(@plan.meetings.size)
+}
+
+// Every change to the plan goes through here, so that it can be undone.
+fn App.change(edit self, apply: fn(edit Plan)) {
+  before = @plan
+  apply(edit @plan)
+  if @plan != before { @history.push(Frozen.of(before)) }
+  @keep_selection_in_plan()
+}
+
+pub fn App.undo(edit self) {
+  before = @history.pop() else return @notice.add("There's nothing to undo.")
+  @plan = before
+  @keep_selection_in_plan()
+}
+
+fn App.keep_selection_in_plan(edit self) {
+  @rung = min(@rung, @plan.steps.size)
+  @meeting = min(@meeting, @plan.meetings.size - 1)
+}
+
+// Adds a step below the selected rung, and selects it.
+pub fn App.add_step(edit self, step: Step) {
+  at = @rung
+  @change(plan => plan.steps.insert(at, step))
+  @rung += 1
+}
+
+pub fn App.remove_step(edit self) {
+  if @rung == 0 {
+    return @notice.add("Full quality isn't a step, so it can't be removed.")
+  }
+
+  at = @rung - 1
+  @change(plan => { _ = plan.steps.remove(at) })
+}
+
+// Swaps the selected step with the one above (-1) or below (1), and keeps it selected.
+pub fn App.move_step(edit self, by: Int) {
+  from = @rung - 1
+  to = from + by
+  if min(from, to) < 0 or max(from, to) >= @plan.steps.size { return }
+  @change(plan => plan.steps.swap(from, to))
+  @rung = to + 1
 }

@@ -26,6 +26,10 @@ pub fn show(edit app: App) {
   app.rung = sheet.show(headings, rows(app.plan), app.rung, scrolling)
   explain_rung(app)
 
+  if ui.is_pressed(:char('K'), help: "move up") { app.move_step(-1) }
+  if ui.is_pressed(:char('J'), help: "move down") { app.move_step(1) }
+  if ui.is_pressed(:char('a'), help: "add a step") { app.dialog = :new_step(0) }
+  if ui.is_pressed(:char('x'), help: "remove") { app.remove_step() }
   if ui.is_pressed(:left) { app.turn_meeting(-1) }
   if ui.is_pressed(:right) { app.turn_meeting(1) }
 }

@@ -1,4 +1,4 @@
-import ../driver { Driver, down, left, right, screen_after }
+import ../driver { Driver, down, end, escape, left, right, screen_after }
 import ../plan { Meeting }
 import ../sample
 
@@ -35,4 +35,41 @@ test "the table scrolls sideways to the selected meeting" {
   var driver = Driver.new(plan)
   expect not driver.press("").contains("Extra 20")
   expect driver.press(left).contains("▸Extra 20")
+}
+
+test "moving a useless step up makes it useful" {
+  screen = screen_after(down.repeat(5) + "KKK")
+  expect screen.contains("2 Thumbnails to 15 fps") and screen.contains("3 Thumbnails to 7 fps")
+  expect not screen.contains("useless")
+}
+
+test "nothing moves past either end of the ladder" {
+  var driver = Driver.new()
+  _ = driver.press("KJ{down}K{end}J")
+  expect driver.app.plan == sample.starting_plan and driver.app.history.is_empty()
+}
+
+test "a step is added below the selected rung" {
+  var driver = Driver.new()
+  expect driver.press("{down}a").contains("Add a step below rung 1")
+  screen = driver.press("{down}{down}\r")
+  expect screen.contains("2 Voices to 40 ms") and screen.contains("3 Thumbnails to 7 fps")
+  expect driver.app.rung == 2 and driver.app.dialog is none
+  expect screen_after("a{escape}") == screen_after("")
+}
+
+test "every step can be removed, but not full quality" {
+  var driver = Driver.new()
+  expect driver.press(end + "x".repeat(17)).contains("can't be removed")
+  expect driver.app.plan.steps.is_empty()
+  expect not driver.press(down).contains("can't be removed")
+}
+
+test "undo takes back one change at a time" {
+  var driver = Driver.new()
+  _ = driver.press("{end}x")
+  shorter = driver.app.plan
+  _ = driver.press("Ka\ruu")
+  expect driver.app.plan == shorter
+  expect driver.press("uu").contains("nothing to undo") and driver.app.plan == sample.starting_plan
 }

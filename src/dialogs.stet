@@ -1,0 +1,51 @@
+// The questions that open over a page.
+import extra/term_ui as ui
+import ./app { App }
+import ./quality { Count, Cut, Step, Stream }
+import ./words
+
+pub fn show(edit app: App) {
+  match app.dialog {
+    none => {}
+    some(:new_step(selected)) => new_step(edit app, selected)
+  }
+}
+
+const offered_steps: List<Step> = Stream.all.flat_map(stream => steps_for(stream))
+
+fn steps_for(stream: Stream) -> List<Step> {
+  var cuts: List<Cut> = [:detail(:medium), :detail(:low), :rate(:medium), :rate(:low)]
+  limits: List<Count> = match stream {
+    :thumbnails => [16, 9, 6, 4, 2, 1, 0]
+    :voices => [2, 1, 0]
+    :speaker | :screen => [1, 0]
+  }
+
+  for most in limits { cuts.push(:keep(most)) }
+  cuts.map(cut => Step { stream, cut })
+}
+
+fn new_step(edit app: App, was_selected: Size) {
+  ui.dialog("new step", "Add a step below rung {app.rung}", height: :percent(80), () => {
+    selected = ui.list("steps", offered_steps.size, was_selected, at => {
+      step = offered_steps[at]
+      ui.label(
+        words.step_name(step) + if app.plan.steps.has(step) { "  (in the ladder)" } else { "" }
+      )
+    })
+
+    app.dialog = :new_step(selected)
+
+    if ui.is_pressed(:enter, help: "add") {
+      app.add_step(offered_steps[selected])
+      app.dialog = none
+    }
+
+    cancel_key(edit app)
+  })
+}
+
+fn cancel_key(edit app: App) {
+  if ui.is_pressed(:escape, help: "cancel") { app.dialog = none }
+  ui.key_help()
+}
