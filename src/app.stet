@@ -1,17 +1,28 @@
 // The state of the interface, and what the engineer can do to it. There are no ports here.
+import ./fields { Field }
 import ./ladder { Rung, rungs_for }
 import ./plan { Meeting, Plan }
 import ./quality { Step }
 
-pub type Dialog = new_step(selected: Size)
+pub table Page | title: Str {
+  ladder       | "Ladder"
+  costs        | "Costs"
+}
+
+pub type Dialog = new_step(selected: Size) | entry(Field)
 
 pub data App {
   plan: Plan,
   // The plan as it was before each change, oldest first.
   history: List<Frozen<Plan>> = [],
+  page: Page = :ladder,
   rung: Size = 0,
   meeting: Size = 0,
+  cost_row: Size = 0,
+  cost_column: Size = 0,
   dialog: Dialog? = none,
+  // What has been typed into the dialog so far.
+  typed: Text = "",
   // A message that's shown until the next key.
   notice: Text = "",
 }
@@ -20,12 +31,16 @@ pub fn App.current_meeting(self) -> read Meeting { @plan.meetings[@meeting] }
 
 pub fn App.rungs(self) -> List<Rung> { rungs_for(@plan, @current_meeting()) }
 
+pub fn App.turn_page(edit self, by: Int) {
+  @page = Page.all[(Int(@page) + by).floor_mod(Page.all.size)]
+}
+
 pub fn App.turn_meeting(edit self, by: Int) {
   @meeting = (@meeting + by).floor_mod(@plan.meetings.size)
 }
 
 // Every change to the plan goes through here, so that it can be undone.
-fn App.change(edit self, apply: fn(edit Plan)) {
+fn App.change<E>(edit self, apply: fn(edit Plan) fails E) {
   before = @plan
   apply(edit @plan)
   if @plan != before { @history.push(Frozen.of(before)) }
@@ -66,4 +81,14 @@ pub fn App.move_step(edit self, by: Int) {
   if min(from, to) < 0 or max(from, to) >= @plan.steps.size { return }
   @change(plan => plan.steps.swap(from, to))
   @rung = to + 1
+}
+
+pub fn App.ask_for(edit self, field: Field) {
+  @dialog = :entry(field)
+  @typed.clear()
+}
+
+// Gives the field what was typed.
+pub fn App.enter(edit self, field: Field, typed: Str) {
+  @change(plan => field.set(edit plan, typed))
 }

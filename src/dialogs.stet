@@ -1,13 +1,24 @@
 // The questions that open over a page.
 import extra/term_ui as ui
 import ./app { App }
+import ./fields { Refused }
 import ./quality { Count, Cut, Step, Stream }
+import ./sheet
 import ./words
 
 pub fn show(edit app: App) {
   match app.dialog {
     none => {}
     some(:new_step(selected)) => new_step(edit app, selected)
+    some(:entry(field)) => {
+      title = field.title()
+      ask(
+        edit app,
+        title,
+        field.value_in(app.plan),
+        (edit answered, typed) => answered.enter(field, typed),
+      )
+    }
   }
 }
 
@@ -41,6 +52,24 @@ fn new_step(edit app: App, was_selected: Size) {
       app.dialog = none
     }
 
+    cancel_key(edit app)
+  })
+}
+
+// Stays open until `accept` takes what's typed. Enter alone leaves the current value as it is.
+fn ask(edit app: App, title: Str, current: Str, accept: fn(edit App, Str) fails Refused) {
+  ui.dialog("ask", title, width: :fixed(56), () => {
+    if ui.text_input("answer", edit app.typed, placeholder: current) {
+      typed = app.typed
+      {
+        if not typed.is_empty() { accept(edit app, typed) }
+        app.dialog = none
+      } catch refused {
+        app.notice = refused.reason
+      }
+    }
+
+    ui.label(app.notice, style: sheet.warning)
     cancel_key(edit app)
   })
 }

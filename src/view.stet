@@ -1,27 +1,59 @@
 // What the screen shows, and the keys that work on every page.
 import extra/term_ui as ui
-import ./app { App }
+import extra/tui { Event, Run, Style }
+import ./app { App, Page }
 import ./dialogs
+import ./pages/costs_page
 import ./pages/ladder_page
 import ./sheet
 
 pub fn show(edit app: App) {
-  ui.intercept_keys(_ => {
-    app.notice.clear()
-    false
+  ui.intercept_keys(event => intercept(edit app, event))
+
+  page_titles(app.page)
+  ui.separator()
+  ui.component(app.page.name, () => match app.page {
+    :ladder => ladder_page.show(edit app)
+    :costs => costs_page.show(edit app)
   })
 
-  ladder_page.show(edit app)
-  ui.key_help()
-  status_line(app)
+  footer(app)
+
+  for at, page in Page.all {
+    if ui.is_pressed(:char(Char(u8('1' + at)))) { app.page = page }
+  }
 
   if ui.is_pressed(:char('u')) { app.undo() }
   if ui.is_pressed(:char('q')) { ui.quit() }
   dialogs.show(edit app)
 }
 
-// The page's own keys are on the line above this one.
-fn status_line(app: App) {
-  if not app.notice.is_empty() { return ui.text(app.notice, style: sheet.warning) }
-  ui.label("u undo  q quit", style: sheet.muted)
+// Returns true if it used the key. Tab is taken here, before the library moves the focus with it.
+fn intercept(edit app: App, event: Event) -> Bool {
+  app.notice.clear()
+  match event {
+    :key(:tab, mods) if app.dialog is none => app.turn_page(if mods.has_shift { -1 } else { 1 })
+    else => return false
+  }
+
+  true
+}
+
+fn page_titles(current: Page) {
+  titles = Page.all.map(page => Run {
+    text: " {Int(page) + 1} {page.title} ",
+    style: Style { reverse: page == current, bold: page == current },
+  })
+
+  ui.styled_text(titles, wraps: false)
+}
+
+fn footer(app: App) {
+  ui.column(height: :fixed(2), () => {
+    // A dialog shows its own keys and notices.
+    if app.dialog is not none { return }
+    if not app.notice.is_empty() { return ui.text(app.notice, style: sheet.warning) }
+    ui.key_help()
+    ui.label("tab next page  u undo  q quit", style: sheet.muted)
+  })
 }

@@ -1,0 +1,15 @@
+test "a number may have spaces around it, and commas between thousands" {
+  expect parse_kbps("0") == 0 and parse_kbps(" 1500 ") == 1500 and parse_kbps("1,500") == 1500
+  expect parse_kbps("4294967295") == 4_294_967_295
+}
+
+test "anything else is refused" {
+  typed = each("", "-1", "1.5", "1,5", ",", "12k", "1 2", "4294967296", "99999999999999999999")
+  expect parse_kbps(typed) fails Refused { .. }
+}
+
+test "a field accepts the value that it shows" (plan: Plan, field: Field) {
+  var again = plan
+  field.set(edit again, field.value_in(plan))
+  expect again == plan
+}
