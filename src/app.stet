@@ -7,6 +7,7 @@ import ./quality { Step }
 pub table Page | title: Str {
   ladder       | "Ladder"
   costs        | "Costs"
+  meetings     | "Meetings"
 }
 
 pub type Dialog = new_step(selected: Size) | entry(Field)
@@ -20,6 +21,7 @@ pub data App {
   meeting: Size = 0,
   cost_row: Size = 0,
   cost_column: Size = 0,
+  count_column: Size = 0,
   dialog: Dialog? = none,
   // What has been typed into the dialog so far.
   typed: Text = "",
@@ -83,6 +85,12 @@ pub fn App.move_step(edit self, by: Int) {
   @rung = to + 1
 }
 
+pub fn App.remove_meeting(edit self) {
+  if @plan.meetings.size == 1 { return @notice.add("There has to be at least one meeting.") }
+  at = @meeting
+  @change(plan => { _ = plan.meetings.remove(at) })
+}
+
 pub fn App.ask_for(edit self, field: Field) {
   @dialog = :entry(field)
   @typed.clear()
@@ -90,5 +98,7 @@ pub fn App.ask_for(edit self, field: Field) {
 
 // Gives the field what was typed.
 pub fn App.enter(edit self, field: Field, typed: Str) {
-  @change(plan => field.set(edit plan, typed))
+  meeting = @meeting
+  @change(plan => field.set(edit plan, meeting, typed))
+  if field is :name_of_copy { @meeting += 1 }
 }

@@ -15,7 +15,7 @@ pub fn show(edit app: App) {
       ask(
         edit app,
         title,
-        field.value_in(app.plan),
+        field.value_in(app.plan, app.meeting),
         (edit answered, typed) => answered.enter(field, typed),
       )
     }

@@ -1,10 +1,16 @@
 // The parts of a plan that are entered by typing, and what each one accepts.
 import ./costs { Kbps }
-import ./plan { Plan }
-import ./quality { Level, Stream }
+import ./plan { Meeting, Name, Plan }
+import ./quality { Count, Level, Stream }
 import ./words
 
-pub type Field = media(Stream, detail: Level, rate: Level) | overhead(Stream, rate: Level)
+pub type Field =
+  | media(Stream, detail: Level, rate: Level)
+  | overhead(Stream, rate: Level)
+  // These three belong to the meeting that's passed to the field's methods.
+  | count(Stream)
+  | name
+  | name_of_copy
 
 pub data Refused { reason: Text }
 
@@ -12,6 +18,9 @@ pub fn Field.title(self) -> Text {
   match self {
     :media(stream, detail, rate) => cost_title(stream, words.detail_name(stream, detail), rate)
     :overhead(stream, rate) => cost_title(stream, "overhead", rate)
+    :count(stream) => "{words.stream_name(stream)}, how many are received"
+    :name => "The meeting's name"
+    :name_of_copy => "A name for the copy"
   }
 }
 
@@ -19,23 +28,46 @@ fn cost_title(stream: Stream, part: Str, rate: Level) -> Text {
   "{words.stream_name(stream)}, {part} at {words.rate_name(stream, rate)}, in kbit/s"
 }
 
-pub fn Field.value_in(self, plan: Plan) -> Text {
+pub fn Field.value_in(self, plan: Plan, meeting: Size) -> Text {
   value: Int = match self {
     :media(stream, detail, rate) => plan.costs.of(stream).media.at(detail).at(rate)
     :overhead(stream, rate) => plan.costs.of(stream).overhead.at(rate)
+    :count(stream) => plan.meetings[meeting].counts.of(stream)
+    :name => return plan.meetings[meeting].name
+    :name_of_copy => return ""
   }
 
   value.with_commas()
 }
 
-pub fn Field.set(self, edit plan: Plan, typed: Str) {
+pub fn Field.set(self, edit plan: Plan, meeting: Size, typed: Str) {
   claim if fails { plan == old plan }
 
   match self {
-    :media(stream, detail, rate) =>
+    :media(stream, detail, rate) => {
       plan.costs.of(stream).media.at(detail).at(rate) = parse_kbps(typed)
+    }
     :overhead(stream, rate) => plan.costs.of(stream).overhead.at(rate) = parse_kbps(typed)
+    :count(stream) => {
+      plan.meetings[meeting].counts.of(stream) = Count(parse_number(typed, u16.max_value()))
+    }
+    :name => if typed.trim() != plan.meetings[meeting].name {
+      plan.meetings[meeting].name = unused_name(plan, typed)
+    }
+    :name_of_copy => {
+      copied = Meeting { ..plan.meetings[meeting], name: unused_name(plan, typed) }
+      plan.meetings.insert(meeting + 1, copied)
+    }
   }
+}
+
+fn unused_name(plan: Plan, typed: Str) -> Name {
+  name = Name.of(copy typed.trim()) else fail Refused { reason: "A name can't be blank." }
+  if plan.meetings.any(meeting => meeting.name == name) {
+    fail Refused { reason: "There's already a meeting with that name." }
+  }
+
+  name
 }
 
 pub fn parse_kbps(typed: Str) -> Kbps { Kbps(parse_number(typed, u32.max_value())) }

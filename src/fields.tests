@@ -8,8 +8,9 @@ test "anything else is refused" {
   expect parse_kbps(typed) fails Refused { .. }
 }
 
-test "a field accepts the value that it shows" (plan: Plan, field: Field) {
+test "a number's field accepts the value that it shows" (plan: Plan, field: Field) {
+  if field is :name | :name_of_copy { return }
   var again = plan
-  field.set(edit again, field.value_in(plan))
+  field.set(edit again, 0, field.value_in(plan, 0))
   expect again == plan
 }

@@ -2,10 +2,18 @@
 import ./costs { Costs }
 import ./quality { Count, PerStream, Step }
 
-// A kind of meeting, by how many of each stream one person in it receives.
-pub data Meeting { name: Text, counts: PerStream<Count> }
+pub type Name = Text where not it.is_blank(), "can't be blank"
 
-pub type Meetings = List<Meeting> where it.size > 0, "needs at least one meeting"
+// A kind of meeting, by how many of each stream one person in it receives.
+pub data Meeting { name: Name, counts: PerStream<Count> }
+
+pub type Meetings = List<Meeting>
+  where it.size > 0 and has_distinct_names(it),
+    "needs at least one meeting, and a different name for each"
+
+fn has_distinct_names(meetings: [Meeting]) -> Bool {
+  Set.of(meetings.map(meeting => meeting.name)).size == meetings.size
+}
 
 // Rung 0 of the ladder is full quality, and rung n is what's left after the first n steps.
 pub data Plan { steps: List<Step>, costs: Costs, meetings: Meetings }

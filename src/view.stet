@@ -5,6 +5,7 @@ import ./app { App, Page }
 import ./dialogs
 import ./pages/costs_page
 import ./pages/ladder_page
+import ./pages/meetings_page
 import ./sheet
 
 pub fn show(edit app: App) {
@@ -15,6 +16,7 @@ pub fn show(edit app: App) {
   ui.component(app.page.name, () => match app.page {
     :ladder => ladder_page.show(edit app)
     :costs => costs_page.show(edit app)
+    :meetings => meetings_page.show(edit app)
   })
 
   footer(app)

@@ -55,7 +55,7 @@ fn row(app: App, at: Size) -> List<Run> {
 
   for column, rate in Level.all {
     is_selected = at == app.cost_row and column == app.cost_column
-    cost = words.marked(lines[at].field(rate).value_in(app.plan), is_selected)
+    cost = words.marked(lines[at].field(rate).value_in(app.plan, app.meeting), is_selected)
     cells.push(Run {
       text: "{cost.pad_start(8)} at {words.rate_name(stream, rate).pad_start(6)}",
       style: Style { bold: is_selected, dim: detail is none and not is_selected },
