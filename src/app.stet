@@ -1,4 +1,5 @@
 // The state of the interface, and what the engineer can do to it. There are no ports here.
+import ./costs { Total }
 import ./fields { Field }
 import ./ladder { Rung, rungs_for }
 import ./plan { Meeting, Plan }
@@ -8,6 +9,7 @@ pub table Page | title: Str {
   ladder       | "Ladder"
   costs        | "Costs"
   meetings     | "Meetings"
+  speeds       | "Speeds"
 }
 
 pub type Dialog = new_step(selected: Size) | entry(Field)
@@ -22,6 +24,8 @@ pub data App {
   cost_row: Size = 0,
   cost_column: Size = 0,
   count_column: Size = 0,
+  // The speed that's being looked at, in kbit/s.
+  speed: Total = 1500,
   dialog: Dialog? = none,
   // What has been typed into the dialog so far.
   typed: Text = "",

@@ -38,6 +38,11 @@ pub fn show(
       cell = rows[row][shown[column]]
       ui.label(cell.text, style: cell.style, align: columns[column].align)
     })
+
+    if shown.size < headings.size {
+      hidden = (headings.size - shown.size).with_noun("more column", "more columns")
+      ui.label("No room for {hidden}", style: muted, align: :right)
+    }
   })
 
   now_selected

@@ -6,6 +6,7 @@ import ./dialogs
 import ./pages/costs_page
 import ./pages/ladder_page
 import ./pages/meetings_page
+import ./pages/speeds_page
 import ./sheet
 
 pub fn show(edit app: App) {
@@ -17,6 +18,7 @@ pub fn show(edit app: App) {
     :ladder => ladder_page.show(edit app)
     :costs => costs_page.show(edit app)
     :meetings => meetings_page.show(edit app)
+    :speeds => speeds_page.show(edit app)
   })
 
   footer(app)

@@ -2,7 +2,7 @@
 import extra/tui
 import ./findings { Band }
 import ./plan { Meeting }
-import ./quality { Level, Step, Stream }
+import ./quality { Feed, Level, Step, Stream }
 
 pub table stream_name(stream: Stream) -> Str {
   :voices     => "Voices"
@@ -37,6 +37,15 @@ pub table rate_name(stream: Stream, level: Level) -> Str {
   _       | :high   => "30 fps"
   _       | :medium => "15 fps"
   _       | :low    => "7 fps"
+}
+
+pub fn feed(stream: Stream, received: Feed) -> Text {
+  quality = "{detail_name(stream, received.detail)} {rate_name(stream, received.rate)}"
+  match received.count {
+    0 => "off"
+    1 => quality
+    else => "{received.count}× {quality}"
+  }
 }
 
 pub fn step_name(step: Step) -> Text {

@@ -1,0 +1,30 @@
+import ../driver { Driver, down, end, right, screen_after }
+import ../plan { Plan }
+import ../sample
+
+test "each band of speeds says what's received, and the most that's wasted" {
+  screen = screen_after("4{right}")
+  expect screen.contains("3,644 0 3× rich 20 ms 720p 30 fps 6× 270p 30 fps –")
+  expect screen.contains("618 10 115 3× rich 20 ms 360p 15 fps off –")
+  expect screen.contains("0 No rung fits")
+  expect screen.contains("The most is 899 kbit/s.")
+}
+
+test "selecting a band selects its slowest speed" {
+  var driver = Driver.new()
+  _ = driver.press("4{down}")
+  expect driver.app.speed == 506
+  _ = driver.press(end)
+  expect driver.app.speed == 0
+}
+
+test "a ladder with no steps has one band" {
+  var driver = Driver.new(Plan { ..sample.starting_plan, steps: [] })
+  expect driver.press("4").contains("full quality or no call")
+}
+
+test "a narrow screen says that columns are left out" {
+  var driver = Driver.new(size: (50, 24))
+  expect driver.press("4").contains("2 more columns")
+    and not screen_after("4").contains("more column")
+}
