@@ -1,6 +1,6 @@
 // The state of the interface, and what the engineer can do to it. There are no ports here.
-import ./costs { Total }
-import ./fields { Field }
+import ./costs { Total, max_total }
+import ./fields { Field, parse_number }
 import ./ladder { Rung, rungs_for }
 import ./plan { Meeting, Plan }
 import ./quality { Step }
@@ -10,9 +10,10 @@ pub table Page | title: Str {
   costs        | "Costs"
   meetings     | "Meetings"
   speeds       | "Speeds"
+  call         | "Call"
 }
 
-pub type Dialog = new_step(selected: Size) | entry(Field)
+pub type Dialog = new_step(selected: Size) | entry(Field) | speed
 
 pub data App {
   plan: Plan,
@@ -105,4 +106,28 @@ pub fn App.enter(edit self, field: Field, typed: Str) {
   meeting = @meeting
   @change(plan => field.set(edit plan, meeting, typed))
   if field is :name_of_copy { @meeting += 1 }
+}
+
+pub fn App.ask_for_speed(edit self) {
+  @dialog = :speed
+  @typed.clear()
+}
+
+pub fn App.enter_speed(edit self, typed: Str) { @speed = parse_number(typed, max_total) }
+
+pub fn App.speed_up(edit self) {
+  @speed = min((@speed + 1).round_up(stride_at(@speed)), max_total)
+}
+
+pub fn App.slow_down(edit self) {
+  if @speed == 0 { return }
+  below = @speed - 1
+  @speed = below - below % stride_at(below)
+}
+
+// The arrows visit the speeds that have two significant digits.
+fn stride_at(speed: Int) -> Int {
+  var stride = 1
+  while speed / stride >= 100 { stride *= 10 }
+  stride
 }

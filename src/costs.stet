@@ -5,7 +5,8 @@ import ./quality { Call, Feed, Level, PerStream, Stream }
 pub type Kbps = u32
 
 // A number of kbit/s that a call needs. Whatever is entered, it's within this range.
-pub type Total = Int where 0 <= it <= 1 << 51
+pub type Total = Int where 0 <= it <= max_total
+pub const max_total = 1 << 51
 
 pub data PerLevel<T> { high: T, medium: T, low: T }
 

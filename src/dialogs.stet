@@ -19,6 +19,15 @@ pub fn show(edit app: App) {
         (edit answered, typed) => answered.enter(field, typed),
       )
     }
+    some(:speed) => {
+      current = app.speed.with_commas()
+      ask(
+        edit app,
+        "Speed, in kbit/s",
+        current,
+        (edit answered, typed) => answered.enter_speed(typed),
+      )
+    }
   }
 }
 

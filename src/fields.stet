@@ -70,11 +70,11 @@ fn unused_name(plan: Plan, typed: Str) -> Name {
   name
 }
 
-pub fn parse_kbps(typed: Str) -> Kbps { Kbps(parse_number(typed, u32.max_value())) }
+fn parse_kbps(typed: Str) -> Kbps { Kbps(parse_number(typed, u32.max_value())) }
 
 // Commas are accepted only where they separate thousands, since "1,5" may have meant one and a
 // half.
-fn parse_number(typed: Str, most: Int) -> Int {
+pub fn parse_number(typed: Str, most: Int) -> Int {
   text = typed.trim()
   if text.replace(",", "").to_int() is some(number)
       and 0 <= number <= most

@@ -19,11 +19,7 @@ pub fn show(
   scrolling: Scrolling = Scrolling {},
   height: ui.Length = :fill,
 ) -> Size {
-  var widths = headings.map(heading => display_width(heading.title))
-  for row in rows {
-    for at, cell in row { widths[at] = max(widths[at], display_width(cell.text)) }
-  }
-
+  widths = column_widths(headings, rows)
   var now_selected = selected
   ui.with_size(height: height, (room, _) => {
     // The list's scroll bar takes a column.
@@ -46,6 +42,28 @@ pub fn show(
   })
 
   now_selected
+}
+
+// The same table with no selection, which leaves the arrow keys to the page.
+pub fn show_plain(headings: [Heading], rows: [List<Run>]) {
+  widths = column_widths(headings, rows)
+  titles = headings.map(heading => Run { text: heading.title, style: Style { bold: true } })
+  for row in [titles] + rows {
+    ui.row(gap: 1, () => {
+      for at, cell in row {
+        ui.label(cell.text, style: cell.style, align: headings[at].align, width: :fixed(widths[at]))
+      }
+    })
+  }
+}
+
+fn column_widths(headings: [Heading], rows: [List<Run>]) -> List<Size> {
+  var widths = headings.map(heading => display_width(heading.title))
+  for row in rows {
+    for at, cell in row { widths[at] = max(widths[at], display_width(cell.text)) }
+  }
+
+  widths
 }
 
 // Leaves out whole columns, since part of a number would read as a different number.

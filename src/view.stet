@@ -3,6 +3,7 @@ import extra/term_ui as ui
 import extra/tui { Event, Run, Style }
 import ./app { App, Page }
 import ./dialogs
+import ./pages/call_page
 import ./pages/costs_page
 import ./pages/ladder_page
 import ./pages/meetings_page
@@ -19,6 +20,7 @@ pub fn show(edit app: App) {
     :costs => costs_page.show(edit app)
     :meetings => meetings_page.show(edit app)
     :speeds => speeds_page.show(edit app)
+    :call => call_page.show(edit app)
   })
 
   footer(app)
