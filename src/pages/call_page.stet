@@ -5,6 +5,7 @@ import ../app { App }
 import ../costs { Costs }
 import ../findings { bands_of }
 import ../ladder { Rung, first_fit }
+import ../picture
 import ../quality { Feed, Stream }
 import ../sheet { Heading }
 import ../words
@@ -18,6 +19,8 @@ pub fn show(edit app: App) {
       edit app,
       "{at_speed}: rung {rung}, {words.rung_name(app.plan.steps, rung)}",
     )
+    picture.show(rungs[0].call, rungs[rung].call)
+    ui.label("")
     bill(app.plan.costs, rungs[rung])
     headroom(rungs, rung, app.speed)
   } else {
