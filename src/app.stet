@@ -90,6 +90,7 @@ pub fn App.move_step(edit self, by: Int) {
   @rung = to + 1
 }
 
+// allow(slow-guard): the names are compared once for each edit, and there are few of them.
 pub fn App.remove_meeting(edit self) {
   if @plan.meetings.size == 1 { return @notice.add("There has to be at least one meeting.") }
   at = @meeting

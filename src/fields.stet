@@ -40,6 +40,7 @@ pub fn Field.value_in(self, plan: Plan, meeting: Size) -> Text {
   value.with_commas()
 }
 
+// allow(slow-guard): the names are compared once for each edit, and there are few of them.
 pub fn Field.set(self, edit plan: Plan, meeting: Size, typed: Str) {
   claim if fails { plan == old plan }
 
