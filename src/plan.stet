@@ -15,5 +15,10 @@ fn has_distinct_names(meetings: [Meeting]) -> Bool {
   Set.of(meetings.map(meeting => meeting.name)).size == meetings.size
 }
 
+pub type Percent = u8
+
+// How cautious a call is about stepping back up.
+pub data Caution { margin_percent: Percent, wait_seconds: u8 }
+
 // Rung 0 of the ladder is full quality, and rung n is what's left after the first n steps.
 pub data Plan { steps: List<Step>, costs: Costs, meetings: Meetings }
