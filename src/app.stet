@@ -11,6 +11,7 @@ pub table Page | title: Str {
   meetings     | "Meetings"
   speeds       | "Speeds"
   call         | "Call"
+  thresholds   | "Thresholds"
 }
 
 pub type Dialog = new_step(selected: Size) | entry(Field) | speed
@@ -25,6 +26,7 @@ pub data App {
   cost_row: Size = 0,
   cost_column: Size = 0,
   count_column: Size = 0,
+  threshold_row: Size = 0,
   // The speed that's being looked at, in kbit/s.
   speed: Total = 1500,
   dialog: Dialog? = none,

@@ -7,6 +7,8 @@ import ./words
 pub type Field =
   | media(Stream, detail: Level, rate: Level)
   | overhead(Stream, rate: Level)
+  | margin
+  | wait
   // These three belong to the meeting that's passed to the field's methods.
   | count(Stream)
   | name
@@ -18,6 +20,8 @@ pub fn Field.title(self) -> Text {
   match self {
     :media(stream, detail, rate) => cost_title(stream, words.detail_name(stream, detail), rate)
     :overhead(stream, rate) => cost_title(stream, "overhead", rate)
+    :margin => "Margin for stepping up, in percent"
+    :wait => "Wait before stepping up, in seconds"
     :count(stream) => "{words.stream_name(stream)}, how many are received"
     :name => "The meeting's name"
     :name_of_copy => "A name for the copy"
@@ -32,6 +36,8 @@ pub fn Field.value_in(self, plan: Plan, meeting: Size) -> Text {
   value: Int = match self {
     :media(stream, detail, rate) => plan.costs.of(stream).media.at(detail).at(rate)
     :overhead(stream, rate) => plan.costs.of(stream).overhead.at(rate)
+    :margin => plan.caution.margin_percent
+    :wait => plan.caution.wait_seconds
     :count(stream) => plan.meetings[meeting].counts.of(stream)
     :name => return plan.meetings[meeting].name
     :name_of_copy => return ""
@@ -49,6 +55,8 @@ pub fn Field.set(self, edit plan: Plan, meeting: Size, typed: Str) {
       plan.costs.of(stream).media.at(detail).at(rate) = parse_kbps(typed)
     }
     :overhead(stream, rate) => plan.costs.of(stream).overhead.at(rate) = parse_kbps(typed)
+    :margin => plan.caution.margin_percent = u8(parse_number(typed, u8.max_value()))
+    :wait => plan.caution.wait_seconds = u8(parse_number(typed, u8.max_value()))
     :count(stream) => {
       plan.meetings[meeting].counts.of(stream) = Count(parse_number(typed, u16.max_value()))
     }

@@ -21,4 +21,4 @@ pub type Percent = u8
 pub data Caution { margin_percent: Percent, wait_seconds: u8 }
 
 // Rung 0 of the ladder is full quality, and rung n is what's left after the first n steps.
-pub data Plan { steps: List<Step>, costs: Costs, meetings: Meetings }
+pub data Plan { steps: List<Step>, costs: Costs, meetings: Meetings, caution: Caution }

@@ -1,9 +1,14 @@
 // The plan that a new file starts with. Its costs are plausible, and not measured.
 import ./costs { Costs, Kbps, PerLevel, StreamCosts }
-import ./plan { Meeting, Plan }
+import ./plan { Caution, Meeting, Plan }
 import ./quality { Count, PerStream, Step }
 
-pub const starting_plan = Plan { steps, costs: prices, meetings }
+pub const starting_plan = Plan {
+  steps,
+  costs: prices,
+  meetings,
+  caution: Caution { margin_percent: 15, wait_seconds: 4 },
+}
 
 // "Thumbnails to 15 fps" comes too late to do anything, so that there's a wasted step to find.
 const steps: List<Step> = [

@@ -8,6 +8,7 @@ import ./pages/costs_page
 import ./pages/ladder_page
 import ./pages/meetings_page
 import ./pages/speeds_page
+import ./pages/thresholds_page
 import ./sheet
 
 pub fn show(edit app: App) {
@@ -21,6 +22,7 @@ pub fn show(edit app: App) {
     :meetings => meetings_page.show(edit app)
     :speeds => speeds_page.show(edit app)
     :call => call_page.show(edit app)
+    :thresholds => thresholds_page.show(edit app)
   })
 
   footer(app)
