@@ -11,6 +11,7 @@ pub table Page | title: Str {
   meetings     | "Meetings"
   speeds       | "Speeds"
   call         | "Call"
+  replay       | "Replay"
   thresholds   | "Thresholds"
 }
 
@@ -26,6 +27,7 @@ pub data App {
   cost_row: Size = 0,
   cost_column: Size = 0,
   count_column: Size = 0,
+  connection: Size = 0,
   threshold_row: Size = 0,
   // The speed that's being looked at, in kbit/s.
   speed: Total = 1500,
@@ -97,6 +99,11 @@ pub fn App.remove_meeting(edit self) {
   if @plan.meetings.size == 1 { return @notice.add("There has to be at least one meeting.") }
   at = @meeting
   @change(plan => { _ = plan.meetings.remove(at) })
+}
+
+// After the largest seed comes 0.
+pub fn App.next_seed(edit self) {
+  @change(plan => plan.conditions.seed = plan.conditions.seed +% 1)
 }
 
 pub fn App.ask_for(edit self, field: Field) {

@@ -9,6 +9,7 @@ pub type Field =
   | overhead(Stream, rate: Level)
   | margin
   | wait
+  | peak
   // These three belong to the meeting that's passed to the field's methods.
   | count(Stream)
   | name
@@ -22,6 +23,7 @@ pub fn Field.title(self) -> Text {
     :overhead(stream, rate) => cost_title(stream, "overhead", rate)
     :margin => "Margin for stepping up, in percent"
     :wait => "Wait before stepping up, in seconds"
+    :peak => "Peak speed of the made-up connections, in kbit/s"
     :count(stream) => "{words.stream_name(stream)}, how many are received"
     :name => "The meeting's name"
     :name_of_copy => "A name for the copy"
@@ -38,6 +40,7 @@ pub fn Field.value_in(self, plan: Plan, meeting: Size) -> Text {
     :overhead(stream, rate) => plan.costs.of(stream).overhead.at(rate)
     :margin => plan.caution.margin_percent
     :wait => plan.caution.wait_seconds
+    :peak => plan.conditions.peak_kbps
     :count(stream) => plan.meetings[meeting].counts.of(stream)
     :name => return plan.meetings[meeting].name
     :name_of_copy => return ""
@@ -57,6 +60,7 @@ pub fn Field.set(self, edit plan: Plan, meeting: Size, typed: Str) {
     :overhead(stream, rate) => plan.costs.of(stream).overhead.at(rate) = parse_kbps(typed)
     :margin => plan.caution.margin_percent = u8(parse_number(typed, u8.max_value()))
     :wait => plan.caution.wait_seconds = u8(parse_number(typed, u8.max_value()))
+    :peak => plan.conditions.peak_kbps = parse_kbps(typed)
     :count(stream) => {
       plan.meetings[meeting].counts.of(stream) = Count(parse_number(typed, u16.max_value()))
     }

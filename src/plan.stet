@@ -1,4 +1,5 @@
 // All that the engineer enters.
+import ./connections { Conditions }
 import ./costs { Costs }
 import ./quality { Count, PerStream, Step }
 
@@ -21,4 +22,10 @@ pub type Percent = u8
 pub data Caution { margin_percent: Percent, wait_seconds: u8 }
 
 // Rung 0 of the ladder is full quality, and rung n is what's left after the first n steps.
-pub data Plan { steps: List<Step>, costs: Costs, meetings: Meetings, caution: Caution }
+pub data Plan {
+  steps: List<Step>,
+  costs: Costs,
+  meetings: Meetings,
+  caution: Caution,
+  conditions: Conditions,
+}

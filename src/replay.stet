@@ -8,13 +8,28 @@ pub type Course = List<Size?>
 
 pub data Tally { changes: Int, seconds_held_down: Int, seconds_cut_off: Int }
 
+// What the ladder alone does with some speeds, and what a call that follows the thresholds does.
+pub data Replay { speeds: List<Int>, plain: Course, cautious: Course }
+
+pub fn Replay.new(rungs: [Rung], caution: Caution, speeds: [Int]) -> Replay {
+  Replay {
+    speeds,
+    plain: plain_course(rungs, speeds),
+    cautious: cautious_course(rungs, caution, speeds),
+  }
+}
+
+pub fn Replay.tally(self) -> Tally { tally_of(@cautious, @plain) }
+
+pub fn Replay.plain_tally(self) -> Tally { tally_of(@plain, @plain) }
+
 // The ladder alone, which follows every twitch of the connection.
-pub fn plain_course(rungs: [Rung], speeds: [Int]) -> Course {
+fn plain_course(rungs: [Rung], speeds: [Int]) -> Course {
   speeds.map(speed => first_fit(rungs, speed))
 }
 
 // A call begins on the first rung that fits, and then follows the thresholds.
-pub fn cautious_course(rungs: [Rung], caution: Caution, speeds: [Int]) -> Course {
+fn cautious_course(rungs: [Rung], caution: Caution, speeds: [Int]) -> Course {
   claim result.size == speeds.size
   claim every second, speed in speeds { is_livable(result[second], rungs, speed) }
 
@@ -48,7 +63,7 @@ spec fn is_livable(chosen: Size?, rungs: [Rung], speed: Int) -> Bool {
 
 // A jump of several rungs is one change. So is being cut off, and so is coming back. A second is
 // held down if the plain ladder would have been on a higher rung.
-pub fn tally(course: [Size?], plain: [Size?]) -> Tally {
+fn tally_of(course: [Size?], plain: [Size?]) -> Tally {
   require course.size == plain.size
 
   var counted = Tally { changes: 0, seconds_held_down: 0, seconds_cut_off: 0 }

@@ -27,9 +27,9 @@ test "a call that was cut off comes back at the bottom, without waiting" {
 }
 
 test "changes, seconds held down and seconds cut off are counted" {
-  expect tally([0, 2, 2, none, none, 2, 0], [0, 2, 1, none, none, 0, 0])
+  expect tally_of([0, 2, 2, none, none, 2, 0], [0, 2, 1, none, none, 0, 0])
     == Tally { changes: 4, seconds_held_down: 2, seconds_cut_off: 2 }
-  expect tally([], []) == Tally { changes: 0, seconds_held_down: 0, seconds_cut_off: 0 }
+  expect tally_of([], []) == Tally { changes: 0, seconds_held_down: 0, seconds_cut_off: 0 }
 }
 
 test "with no margin and no wait, a replay is the plain ladder" (

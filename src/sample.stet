@@ -1,4 +1,5 @@
 // The plan that a new file starts with. Its costs are plausible, and not measured.
+import ./connections { Conditions }
 import ./costs { Costs, Kbps, PerLevel, StreamCosts }
 import ./plan { Caution, Meeting, Plan }
 import ./quality { Count, PerStream, Step }
@@ -8,6 +9,7 @@ pub const starting_plan = Plan {
   costs: prices,
   meetings,
   caution: Caution { margin_percent: 15, wait_seconds: 4 },
+  conditions: Conditions { peak_kbps: 5000, seed: 1 },
 }
 
 // "Thumbnails to 15 fps" comes too late to do anything, so that there's a wasted step to find.

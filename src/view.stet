@@ -7,6 +7,7 @@ import ./pages/call_page
 import ./pages/costs_page
 import ./pages/ladder_page
 import ./pages/meetings_page
+import ./pages/replay_page
 import ./pages/speeds_page
 import ./pages/thresholds_page
 import ./sheet
@@ -22,6 +23,7 @@ pub fn show(edit app: App) {
     :meetings => meetings_page.show(edit app)
     :speeds => speeds_page.show(edit app)
     :call => call_page.show(edit app)
+    :replay => replay_page.show(edit app)
     :thresholds => thresholds_page.show(edit app)
   })
 
