@@ -1,4 +1,5 @@
 // The state of the interface, and what the engineer can do to it. There are no ports here.
+import ./connections
 import ./costs { Total, max_total }
 import ./fields { Field, parse_number }
 import ./ladder { Rung, rungs_for }
@@ -28,6 +29,8 @@ pub data App {
   cost_column: Size = 0,
   count_column: Size = 0,
   connection: Size = 0,
+  second: Size = 0,
+  is_playing: Bool = false,
   threshold_row: Size = 0,
   // The speed that's being looked at, in kbit/s.
   speed: Total = 1500,
@@ -140,4 +143,17 @@ fn stride_at(speed: Int) -> Int {
   var stride = 1
   while speed / stride >= 100 { stride *= 10 }
   stride
+}
+
+const last_second = connections.seconds - 1
+
+pub fn App.toggle_playing(edit self) {
+  @is_playing = not @is_playing
+  if @is_playing and @second == last_second { @second = 0 }
+}
+
+// Moves through the replay, and stops at either end.
+pub fn App.move_second(edit self, by: Int) {
+  @second = (@second + by).clamp(0, last_second)
+  if @second == last_second { @is_playing = false }
 }

@@ -5,9 +5,13 @@ import ../app { App }
 import ../connections { Connection }
 import ../replay { Replay }
 import ../sheet { Heading }
+import ../timeline
 import ../words
 import ./meeting_picker
 import ./thresholds_page
+
+// How long a second of the replay takes to play.
+const second_length = 150ms
 
 const headings = [
   Heading { title: "Connection", align: :left },
@@ -26,11 +30,39 @@ pub fn show(edit app: App) {
   replays =
     Connection.all.map(connection => Replay(rungs, app.plan.caution, connection.speeds(conditions)))
   rows = Connection.all.map(connection => row(connection, replays[Int(connection)]))
-  app.connection = sheet.show(headings, rows, app.connection)
+  app.connection = sheet.show(headings, rows, app.connection, height: :fixed(rows.size + 1))
+
+  selected = replays[app.connection]
+  ui.separator()
+  ui.canvas((edit frame) => timeline.draw(edit frame, selected, rungs, app.second))
+  ui.label(moment(app, selected), style: Style { color: :cyan })
+  playback_keys(edit app)
 
   thresholds_page.caution_line(edit app)
   if ui.is_pressed(:char('p'), help: "peak speed") { app.ask_for(:peak) }
   if ui.is_pressed(:char('n'), help: "new seed") { app.next_seed() }
+}
+
+fn playback_keys(edit app: App) {
+  if ui.is_pressed(:char(' '), help: if app.is_playing { "pause" } else { "play" }) {
+    app.toggle_playing()
+  }
+
+  if ui.is_pressed(:char(','), help: "back") { app.move_second(-1) }
+  if ui.is_pressed(:char('.'), help: "on") { app.move_second(1) }
+  if app.is_playing and ui.every("play", second_length) { app.move_second(1) }
+}
+
+fn moment(app: App, replayed: Replay) -> Text {
+  time = "{app.second / 60}:{(app.second % 60).zero_pad(2)} at {words.speed(replayed.speeds[app.second])}"
+  rung = replayed.cautious[app.second] else return "{time}: no rung fits"
+  held = if replayed.plain[app.second] is some(fit) and fit != rung {
+    ", though {fit} fits"
+  } else {
+    ""
+  }
+
+  "{time}: rung {rung}, {words.rung_name(app.plan.steps, rung)}{held}"
 }
 
 fn row(connection: Connection, replayed: Replay) -> List<Run> {

@@ -23,3 +23,20 @@ test "a connection that's too slow for any rung is cut off throughout, with no c
 test "a new seed can be undone" {
   expect screen_after("6n").contains("seed 2") and screen_after("6nu") == screen_after("6")
 }
+
+test "a replay can be stepped through" {
+  expect screen_after("6,").contains("0:00 at") and screen_after("6...,").contains("0:02 at")
+}
+
+test "playing stops at the end, and starts again from the beginning" {
+  var driver = Driver.new()
+  driver.app.second = 297
+  _ = driver.press("6 ")
+  for _ in 0..4 {
+    driver.session.advance(second_length)
+    _ = driver.render()
+  }
+
+  expect driver.press("").contains("4:59 at") and not driver.app.is_playing
+  expect driver.press(" ").contains("0:00 at") and driver.app.is_playing
+}
