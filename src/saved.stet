@@ -1,0 +1,46 @@
+// The saved file. It holds a plan together with the thresholds that follow from it, so that one
+// write keeps the two in step.
+import json { Json }
+import ./costs { Total }
+import ./ladder { rungs_for }
+import ./plan { Meeting, Plan }
+import ./quality { Call }
+import ./thresholds { thresholds_for }
+
+// A file that's written by hand can leave the thresholds out.
+pub data Saved { plan: Plan, thresholds: List<MeetingThresholds> = [] }
+pub Saved is Json { is_saved = true }
+
+pub data MeetingThresholds { meeting: Text, rungs: List<SavedRung> }
+
+// `receives` is here so that a calling app needn't apply the steps itself.
+pub data SavedRung { rung: Size, down_below_kbps: Total, up_at_kbps: Int, receives: Call }
+
+pub fn Saved.new(plan: Plan) -> Saved {
+  claim result.plan == plan
+
+  Saved { plan, thresholds: plan.meetings.map(meeting => meeting_thresholds(plan, meeting)) }
+}
+
+fn meeting_thresholds(plan: Plan, meeting: Meeting) -> MeetingThresholds {
+  rungs = rungs_for(plan, meeting)
+  MeetingThresholds {
+    meeting: meeting.name,
+    rungs: thresholds_for(rungs, plan.caution.margin_percent).map(threshold => SavedRung {
+      rung: threshold.rung,
+      down_below_kbps: threshold.down_below,
+      up_at_kbps: threshold.up_at,
+      receives: rungs[threshold.rung].call,
+    }),
+  }
+}
+
+// A plan that was edited outside the program may no longer match its thresholds.
+pub fn Saved.is_up_to_date(self) -> Bool { self == Saved(@plan) }
+
+pub fn Saved.to_json(self) -> Text { json.pretty(json.encode(self)) + "\n" }
+
+// A name that this version doesn't know is refused, since the next save would erase it.
+pub fn Saved.from_json(contents: [u8]) -> Saved { json.decode_saved<Saved>(contents) }
+
+pub proof fn reads_back(saved: Saved) { claim json.means_as_saved(saved.to_json(), saved) }

@@ -1,0 +1,73 @@
+import ./connections { Conditions, Connection }
+import ./plan { Caution }
+import ./replay { Replay }
+import ./sample
+
+const sample_text = Saved(sample.starting_plan).to_json()
+
+test "any plan reads back as it was saved" (plan: Plan) {
+  read_back = Saved.from_json(Saved(plan).to_json())
+  expect read_back.plan == plan and read_back.is_up_to_date()
+}
+
+test "a plan that breaks a rule is refused" {
+  (was, now) = each(
+    (`"Team"`, `"Lecture"`),
+    (`"Team"`, `" "`),
+    (`"high": 1500`, `"high": -1`),
+    (`"thumbnails": 12`, `"thumbnails": 65536`),
+    (`"seed": 1`, `"seed": 1, "colour": 2`),
+    (`"stream": "screen"`, `"stream": "chat"`),
+  )
+  expect Saved.from_json(sample_text.replace(was, now)) fails json.Error { .. }
+}
+
+test "thresholds go out of date when a cost is edited by hand" {
+  expect not Saved.from_json(sample_text.replace(`"high": 1500`, `"high": 1400`)).is_up_to_date()
+}
+
+// What a calling app would do with the file, written from README.md's words.
+fn follow(rungs: [SavedRung], wait_seconds: Int, speeds: [Int]) -> List<Size?> {
+  var course = List<Size?>(), at = 0
+  for second, speed in speeds {
+    while at < rungs.size and speed < rungs[at].down_below_kbps { at += 1 }
+    if at == rungs.size and speed >= rungs[at - 1].up_at_kbps { at -= 1 }
+    recent = speeds[max(second - wait_seconds, 0)..second + 1]
+    while at > 0 and recent.all(each => each >= rungs[at - 1].up_at_kbps) { at -= 1 }
+    course.push(rungs.get(at)?.rung)
+  }
+
+  course
+}
+
+fn expect_file_to_match_replay(plan: Plan, speeds: [Int]) {
+  in_file = Saved.from_json(Saved(plan).to_json()).thresholds
+  expect in_file.map(entry => entry.meeting) == plan.meetings.map(meeting => meeting.name)
+  for at, meeting in plan.meetings {
+    rungs = rungs_for(plan, meeting)
+    expect in_file[at].rungs.all(entry => entry.receives == rungs[entry.rung].call)
+    expect follow(in_file[at].rungs, plan.caution.wait_seconds, speeds)
+      == Replay(rungs, plan.caution, speeds).cautious
+  }
+}
+
+test "an app that follows the sample's thresholds does what was replayed" (
+  connection: Connection,
+  seed: u32,
+  margin_percent: u8,
+  wait_seconds: u8,
+) {
+  plan = Plan { ..sample.starting_plan, caution: Caution { margin_percent, wait_seconds } }
+  expect_file_to_match_replay(plan, connection.speeds(Conditions { ..plan.conditions, seed }))
+}
+
+// Each speed is at or beside one of the plan's own thresholds.
+test "so does one that follows any plan's" (plan: Plan, choices: List<(u8, Bool, Bool)>) {
+  rungs = Saved(plan).thresholds[0].rungs
+  speeds = choices.map(((choice, is_up, is_short)) => {
+    near = rungs[choice % rungs.size]
+    (if is_up { near.up_at_kbps } else { near.down_below_kbps }) - if is_short { 1 } else { 0 }
+  })
+
+  expect_file_to_match_replay(plan, speeds)
+}
