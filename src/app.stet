@@ -16,10 +16,15 @@ pub table Page | title: Str {
   thresholds   | "Thresholds"
 }
 
-pub type Dialog = new_step(selected: Size) | entry(Field) | speed
+// `overwrites` replaces the file even if something else has changed it.
+pub data SaveRequest { overwrites: Bool = false, then_quits: Bool = false }
+
+pub type Dialog = new_step(selected: Size) | entry(Field) | speed | unsaved | overwrite(SaveRequest)
 
 pub data App {
   plan: Plan,
+  // The plan as it was opened, or last saved.
+  kept_plan: Plan,
   // The plan as it was before each change, oldest first.
   history: List<Frozen<Plan>> = [],
   page: Page = :ladder,
@@ -39,6 +44,32 @@ pub data App {
   typed: Text = "",
   // A message that's shown until the next key.
   notice: Text = "",
+  // These two are for main, which has the file and the terminal.
+  save_request: SaveRequest? = none,
+  is_done: Bool = false,
+}
+
+pub fn App.new(plan: Plan, notice: Str = "") -> App { App { plan, kept_plan: plan, notice } }
+
+pub fn App.has_unsaved_changes(self) -> Bool { @plan != @kept_plan }
+
+pub fn App.ask_to_quit(edit self) {
+  if @has_unsaved_changes() { @dialog = :unsaved } else { @is_done = true }
+}
+
+pub fn App.ask_to_save(edit self, request: SaveRequest) {
+  @dialog = none
+  @save_request = request
+}
+
+pub fn App.ask_to_overwrite(edit self, request: SaveRequest) {
+  @dialog = :overwrite(SaveRequest { ..request, overwrites: true })
+}
+
+pub fn App.finish_save(edit self, request: SaveRequest) {
+  @kept_plan = @plan
+  @notice = "Saved the plan, and the thresholds for each meeting."
+  @is_done = request.then_quits
 }
 
 pub fn App.current_meeting(self) -> read Meeting { @plan.meetings[@meeting] }

@@ -1,6 +1,6 @@
 // The questions that open over a page.
 import extra/term_ui as ui
-import ./app { App }
+import ./app { App, SaveRequest }
 import ./fields { Refused }
 import ./quality { Count, Cut, Step, Stream }
 import ./sheet
@@ -9,6 +9,8 @@ import ./words
 pub fn show(edit app: App) {
   match app.dialog {
     none => {}
+    some(:unsaved) => unsaved(edit app)
+    some(:overwrite(request)) => overwrite(edit app, request)
     some(:new_step(selected)) => new_step(edit app, selected)
     some(:entry(field)) => {
       title = field.title()
@@ -79,6 +81,22 @@ fn ask(edit app: App, title: Str, current: Str, accept: fn(edit App, Str) fails 
     }
 
     ui.label(app.notice, style: sheet.warning)
+    cancel_key(edit app)
+  })
+}
+
+fn unsaved(edit app: App) {
+  ui.dialog("unsaved", "Save your changes?", () => {
+    if ui.is_pressed(:char('s'), help: "save") { app.ask_to_save(SaveRequest { then_quits: true }) }
+    if ui.is_pressed(:char('d'), help: "discard") { app.is_done = true }
+    cancel_key(edit app)
+  })
+}
+
+fn overwrite(edit app: App, request: SaveRequest) {
+  ui.dialog("overwrite", "Replace it?", () => {
+    ui.text("Something else has changed the file, and saving would lose that change.")
+    if ui.is_pressed(:char('y'), help: "replace") { app.ask_to_save(request) }
     cancel_key(edit app)
   })
 }

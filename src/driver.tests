@@ -16,7 +16,7 @@ pub const escape = "\x1b"
 pub data Driver { app: App, session: ui.Session }
 
 pub fn Driver.new(plan: Plan = sample.starting_plan, size: (Int, Int) = (80, 24)) -> Driver {
-  Driver { app: App { plan }, session: ui.Session.new(size) }
+  Driver { app: App(plan), session: ui.Session.new(size) }
 }
 
 pub fn Driver.render(edit self) -> Frame {

@@ -1,26 +1,41 @@
-// ladder
+// ladder FILE
 //
-// Shows what a video call gives up as its connection slows.
+// Shows what a video call gives up as its connection slows. FILE holds the plan, and the thresholds
+// that are saved with it.
 import cli
 import io
 import screen_io { ScreenIo }
 import terminal
 import extra/term_ui as ui
 import ./app { App }
-import ./sample
+import ./plan_file { PlanFile }
 import ./view
 
-// Shows what a video call gives up as its connection slows.
-data Options is cli.Cli {}
+// Arranges what a video call gives up as its connection slows. If FILE isn't there yet, it starts
+// from a sample.
+data Options { file: cli.File }
+
+Options is cli.Cli { file as "FILE" }
+
+type State { file: PlanFile, app: App }
 
 // How long the program has to finish after a signal such as SIGTERM.
 const time_to_stop = 5s
 
+// With the mouse off, the terminal can select numbers to copy.
+const screen_options = ui.Options { uses_mouse: false, uses_alt: false }
+
+fn show_and_save(edit state: State) {
+  view.show(edit state.app)
+  if state.app.save_request.take() is some(request) { state.file.save(edit state.app, request) }
+  if state.app.is_done { ui.quit() }
+}
+
 // Takes over the terminal, runs the view until it ends, and then puts the terminal back.
-fn run_on_screen(edit app: App) -> ui.Ending {
+fn run_on_screen(edit state: State) -> ui.Ending {
   (ending, received) = terminal.full_screen(time_to_stop, screen => with ScreenIo = screen.io() {
-    ui.run(edit app, (edit draft, edit provider) => with ui.View = edit provider {
-      view.show(edit draft)
+    ui.run(edit state, screen_options, (edit draft, edit provider) => with ui.View = edit provider {
+      show_and_save(edit draft)
     })
   })
 
@@ -30,13 +45,16 @@ fn run_on_screen(edit app: App) -> ui.Ending {
 }
 
 fn main() -> u8 {
-  _ = cli.read<Options>("ladder") catch e { return cli.report(e) }
-  var app = App { plan: sample.starting_plan }
-  ending = run_on_screen(edit app) catch e {
+  options = cli.read<Options>("ladder") catch e { return cli.report(e) }
+  (file, app) = plan_file.open(options.file.path()) catch e {
+    return io.report(1, "ladder: can't open that plan: {e}")
+  }
+
+  var state = State { file, app }
+  ending = run_on_screen(edit state) catch e {
     return io.report(1, "ladder: can't use the terminal: {e}")
   }
 
-  // Save the user's work however it ended, but act on what they chose only after a quit.
   match ending {
     :quit => 0
     :interrupted => 130  // as a shell reports Ctrl-C

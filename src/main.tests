@@ -1,37 +1,136 @@
-// These tests run the real main on a fake terminal. Time is simulated, so waiting takes no time.
-import sockets { FakeSignals }
-import system { FakeEnv, FakeLog, FakeStdin, FakeStdout }
-import unix { FakeTerminal }
+// These tests run the real main on a simulated machine.
+import extra/tui
+import server/scenarios {
+  HostProcess, becomes_true, main_host, read_file, run_command, start_command, write_file,
+}
+import ./driver { down }
+import ./plan { Plan }
+import ./sample
+import ./saved { Saved }
 
-with Env = FakeEnv.new(),
-  Log = FakeLog.new(),
-  Signals = FakeSignals.new(),
-  Stdin = FakeStdin { input: [], stays_open: true },
-  Stdout, Console = FakeStdout.new(),
-  Terminal = FakeTerminal.new()
-
-test "q quits, and the terminal is put back" {
-  // If the q were lost, the program would rightly keep running.
-  run_as_written()
-  Stdin.after(2s, "q")
-  expect main() == 0 and Terminal.mode is :normal
-  expect Stdout.out.contains("quality")
+fn screen(program: HostProcess) -> Text {
+  var pane = tui.Pane.new(80, 24, 0)
+  _ = pane.push(program.terminal_output().bytes)
+  pane.frame(0).text()
 }
 
-test "Ctrl-C isn't a success" {
-  run_as_written()
-  Stdin.after(1s, "\x03")
-  expect main() == 130
+// Types the keys, and waits for the screen to show the text.
+fn press(program: HostProcess, keys: Str, expected: Str) {
+  program.type_text(keys)
+  expect becomes_true(5s, () => screen(program).contains(expected))
 }
 
-test "the terminal is put back after SIGTERM" {
-  run_as_written()  // If the signal were lost, the program would rightly keep running.
-  Signals.after(1s, :term)
-  _ = main()
-  expect Terminal.mode is :normal and Signals.exit_signal == :term
+fn start() -> HostProcess {
+  program = start_command("plan.json", has_terminal: true)
+  press(program, "", "Full quality")
+  program
 }
 
-test "it says so if there's no terminal" {
-  Terminal.attached = false
-  expect main() == 1 and Log.lines.any(line => line.contains("can't use the terminal"))
+fn saved_plan() -> Plan? { Saved.from_json(try read_file("plan.json")).plan }
+
+fn saved_margin() -> u8? { saved_plan()?.caution.margin_percent }
+
+test "what's saved comes back in the next run" with scenarios {
+  scenarios.run(main, autostart: false, () => {
+    first = start()
+    press(first, "", "new file")
+    press(first, "{down}x", "unsaved")
+    press(first, "s", "Saved")
+    press(first, "7m40\rs", "Saved")
+    first.type_text("q")
+    expect first.wait_for_exit(5s) == 0
+    expect saved_plan()?.steps == sample.starting_plan.steps[1..]
+
+    second = start()
+    press(second, "", "1 Thumbnails to 7 fps")
+    press(second, "7", "margin of 40%")
+  })
+}
+
+test "quitting asks about unsaved changes" with scenarios {
+  scenarios.run(main, autostart: false, () => {
+    (answer, exit_code, margin) = each(("s", 0, some(u8(40))), ("d", 0, none), ("\x03", 130, none))
+    program = start()
+    press(program, "7m40\r" + each("q", "\x03"), "Save your changes?")
+    program.type_text(answer)
+    expect program.wait_for_exit(5s) == exit_code and saved_margin() == margin
+  })
+}
+
+test "when two runs save at once, one wins and the other is asked" with scenarios {
+  scenarios.run(main, autostart: false, () => {
+    runs = [start(), start()]
+    press(runs[0], "7m0\r", "margin of 0%")
+    press(runs[1], "7m1\r", "margin of 1%")
+    for program in runs { program.type_text("s") }
+    expect becomes_true(5s, () => runs.any(program => screen(program).contains("Replace it?")))
+
+    winner = Int(saved_margin() else panic("neither run saved"))
+    press(runs[winner], "", "Saved")
+    press(runs[1 - winner], "y", "Saved")
+    expect saved_margin() == u8(1 - winner)
+  })
+}
+
+test "a save that fails says so, and keeps the program open" with scenarios {
+  scenarios.run(main, autostart: false, () => {
+    write_file("plan.json", Saved(sample.starting_plan).to_json())
+    program = start()
+    main_host().edit_disk(disk => disk.free_bytes = 0)
+    press(program, "7m40\rqs", "Not saved")
+    expect saved_plan() == sample.starting_plan
+
+    main_host().edit_disk(disk => disk.free_bytes = 1 << 30)
+    program.type_text("qs")
+    expect program.wait_for_exit(5s) == 0 and saved_margin() == 40
+  })
+}
+
+test "a file that isn't a plan is refused, and left alone" with scenarios {
+  scenarios.run(main, autostart: false, () => {
+    contents = each("", "shopping list", `{"plan": {}}`)
+    write_file("plan.json", contents)
+    refused = run_command("plan.json")
+    expect refused.exit_code == 1 and refused.stderr.contains("can't open that plan")
+    expect read_file("plan.json") == contents
+  })
+}
+
+test "thresholds that don't match their plan are pointed out" with scenarios {
+  scenarios.run(main, autostart: false, () => {
+    write_file("plan.json", Saved { plan: sample.starting_plan }.to_json())
+    program = start()
+    press(program, "", "don't match")
+    press(program, "s", "Saved")
+    expect read_file("plan.json") == Saved(sample.starting_plan).to_json()
+  })
+}
+
+test "the terminal is put back however the program ends" with scenarios {
+  scenarios.run(main, autostart: false, () => {
+    program = start()
+    match each("q", "Ctrl-C", "SIGTERM") {
+      "q" => {
+        program.type_text("q")
+        expect program.wait_for_exit(5s) == 0
+      }
+      "Ctrl-C" => {
+        program.type_text("\x03")
+        expect program.wait_for_exit(5s) == 130
+      }
+      else => {
+        program.signal(:term)
+        expect program.wait_for_exit(10s) == 143
+      }
+    }
+
+    expect program.terminal_output().contains("\x1b[?1049l") and read_file("plan.json") is none
+  })
+}
+
+test "it says so if there's no terminal" with scenarios {
+  scenarios.run(main, autostart: false, () => {
+    refused = run_command("plan.json")
+    expect refused.exit_code == 1 and refused.stderr.contains("can't use the terminal")
+  })
 }

@@ -1,7 +1,7 @@
 // What the screen shows, and the keys that work on every page.
 import extra/term_ui as ui
 import extra/tui { Event, Run, Style }
-import ./app { App, Page }
+import ./app { App, Page, SaveRequest }
 import ./dialogs
 import ./pages/call_page
 import ./pages/costs_page
@@ -34,7 +34,8 @@ pub fn show(edit app: App) {
   }
 
   if ui.is_pressed(:char('u')) { app.undo() }
-  if ui.is_pressed(:char('q')) { ui.quit() }
+  if ui.is_pressed(:char('s')) { app.ask_to_save(SaveRequest {}) }
+  if ui.is_pressed(:char('q')) { app.ask_to_quit() }
   dialogs.show(edit app)
 }
 
@@ -43,6 +44,9 @@ fn intercept(edit app: App, event: Event) -> Bool {
   app.notice.clear()
   match event {
     :key(:tab, mods) if app.dialog is none => app.turn_page(if mods.has_shift { -1 } else { 1 })
+    // A second Ctrl-C goes on to the library, which quits.
+    :key(:char('c'), :ctrl) if app.has_unsaved_changes() and app.dialog != :unsaved =>
+      app.ask_to_quit()
     else => return false
   }
 
@@ -64,6 +68,9 @@ fn footer(app: App) {
     if app.dialog is not none { return }
     if not app.notice.is_empty() { return ui.text(app.notice, style: sheet.warning) }
     ui.key_help()
-    ui.label("tab next page  u undo  q quit", style: sheet.muted)
+    ui.row(() => {
+      ui.label("tab next page  u undo  s save  q quit", style: sheet.muted, width: :fill)
+      if app.has_unsaved_changes() { ui.label("unsaved", style: sheet.warning) }
+    })
   })
 }
