@@ -86,5 +86,10 @@ pub fn effect_of(step: Step, above: Rung, below: Rung) -> Effect {
 pub fn useless_steps(step_count: Size, ladders: [List<Rung>]) -> List<Bool> {
   require every rungs in ladders { rungs.size == step_count + 1 }
 
+  claim result.size == step_count
+  claim every at in 0..step_count {
+    result[at] == not any rungs in ladders { rungs[at + 1].total < rungs[at].total }
+  }
+
   List.filled_by(step_count, at => ladders.all(rungs => rungs[at + 1].total >= rungs[at].total))
 }

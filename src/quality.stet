@@ -35,12 +35,22 @@ pub type Cut = detail(Level) | rate(Level) | keep(Count)
 
 pub data Step { stream: Stream, cut: Cut }
 
+// This states the order of qualities for itself, so that a wrong `rank` can't satisfy it.
 pub spec fn is_no_better(lower: Call, upper: Call) -> Bool {
-  every stream: Stream {
-    lower.of(stream).count <= upper.of(stream).count
-      and lower.of(stream).detail.rank <= upper.of(stream).detail.rank
-      and lower.of(stream).rate.rank <= upper.of(stream).rate.rank
-  }
+  feed_is_no_better(lower.voices, upper.voices)
+    and feed_is_no_better(lower.speaker, upper.speaker)
+    and feed_is_no_better(lower.thumbnails, upper.thumbnails)
+    and feed_is_no_better(lower.screen, upper.screen)
+}
+
+spec fn feed_is_no_better(lower: Feed, upper: Feed) -> Bool {
+  lower.count <= upper.count
+    and is_at_most(lower.detail, upper.detail)
+    and is_at_most(lower.rate, upper.rate)
+}
+
+spec fn is_at_most(level: Level, ceiling: Level) -> Bool {
+  level == ceiling or level is :low or ceiling is :high
 }
 
 pub fn full_quality(counts: PerStream<Count>) -> Call {
@@ -59,6 +69,21 @@ pub fn full_quality(counts: PerStream<Count>) -> Call {
 pub fn Step.applied_to(self, call: Call) -> Call {
   claim is_no_better(result, call)
   claim every other: Stream { other == @stream or result.of(other) == call.of(other) }
+
+  // A step gives up no more than it says, and no less.
+  spec before = call.of(@stream)
+  claim result.of(@stream) == match @cut {
+    :keep(most) if most < before.count => Feed { ..before, count: most }
+    :detail(level) if before.count > 0 and is_at_most(level, before.detail) => Feed {
+      ..before,
+      detail: level,
+    }
+    :rate(level) if before.count > 0 and is_at_most(level, before.rate) => Feed {
+      ..before,
+      rate: level,
+    }
+    else => before
+  }
 
   var lowered = call
   lowered.of(@stream) = call.of(@stream).after(@cut)

@@ -1,7 +1,7 @@
 // The saved file. It holds a plan together with the thresholds that follow from it, so that one
 // write keeps the two in step.
 import json { Json }
-import ./costs { Total }
+import ./costs { Total, exact_total }
 import ./ladder { rungs_for }
 import ./plan { Meeting, Plan }
 import ./quality { Call }
@@ -23,6 +23,12 @@ pub fn Saved.new(plan: Plan) -> Saved {
 }
 
 fn meeting_thresholds(plan: Plan, meeting: Meeting) -> MeetingThresholds {
+  // An app that follows the file never asks for more than the speed that it has.
+  claim every each in result.rungs {
+    exact_total(plan.costs, each.receives) == each.down_below_kbps
+      and each.down_below_kbps <= each.up_at_kbps
+  }
+
   rungs = rungs_for(plan, meeting)
   MeetingThresholds {
     meeting: meeting.name,
