@@ -15,4 +15,27 @@
 3. A total includes every stream and its overhead exactly once.
 4. A replayed call never uses more than the connection has, and is never cut off while a rung fits.
 5. The thresholds that I save are the ones that were replayed, for the ladder that's saved with them.
-6. What I saved comes back as I left it, and a file that can't be understood is never overwritten.
+6. What I saved comes back as I left it, and a file that the program didn't understand, or that
+   something else has changed, is never overwritten without asking.
+
+## Other rules
+- There are four kinds of stream, each with three levels of detail and three rates. Their names, such
+  as 360p, are fixed labels. Only the costs that are entered decide the totals.
+- A step is a ceiling. One that asks for more than a stream already has does nothing.
+- A total that equals the speed fits.
+- A lower quality may be given a higher cost. The ladder then never stops at a rung that costs at least
+  as much as one above it, and that rung has no thresholds.
+- Waste is the speed less the total, below full quality. What's left at full quality is spare, and with
+  no call nothing counts as waste.
+- `up_at_kbps` is the total plus the margin, rounded up. The lowest rung has no margin and no wait.
+- In a replay, a jump of several rungs is one change, and so is being cut off or coming back. A second is
+  held down if the plain ladder would have been on a higher rung.
+- The made-up speeds depend only on the peak speed and the seed, so ladders can be compared on them.
+- Numbers are whole. A cost or the peak speed is at most 4,294,967,295 kbit/s, a count 65,535, and the
+  margin and the wait 255. A comma may only separate thousands.
+- There's always at least one meeting, and each has a different name that isn't blank.
+- The list of steps to add offers the common limits on a count. A file that's edited by hand can have any.
+- Nothing is saved until `s`. With unsaved changes, `q` and Ctrl-C ask first. A second Ctrl-C, or a signal,
+  discards them.
+- A file that isn't a valid plan is refused with exit code 1. One whose thresholds don't match its plan
+  opens with a notice, and the next save mends it.
