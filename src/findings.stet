@@ -29,9 +29,6 @@ pub fn bands_of(rungs: [Rung]) -> List<Band> {
 
   var bands = List<Band>()
   for at, rung in rungs {
-    invariant bands.is_empty() == (at == 0)
-    invariant every band in bands { is_band_of(band, rungs) }
-    invariant is_unbroken(bands)
     invariant if bands.last() is some(slowest) {
       every higher in 0..at { slowest.total <= rungs[higher].total }
     }

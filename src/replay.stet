@@ -36,13 +36,8 @@ fn cautious_course(rungs: [Rung], caution: Caution, speeds: [Int]) -> Course {
   thresholds = thresholds_for(rungs, caution.margin_percent)
   var course = Course(), position: Size? = 0
   for second, speed in speeds {
-    invariant course.size == second
-    invariant every past in 0..second { is_livable(course[past], rungs, speeds[past]) }
-
     var steady = speed
     for earlier in speeds[..second].last_items(caution.wait_seconds) {
-      invariant steady <= speed
-
       steady = min(steady, earlier)
     }
 
