@@ -22,6 +22,14 @@ pub fn PerStream.of(self, stream: Stream) -> edit T {
   }
 }
 
+// The claims about a step find its stream by `of`, as the code does, so `of` has one of its own.
+pub proof fn streams_are_not_mixed_up(call: Call) {
+  claim call.of(:voices) == call.voices
+    and call.of(:speaker) == call.speaker
+    and call.of(:thumbnails) == call.thumbnails
+    and call.of(:screen) == call.screen
+}
+
 // `count` copies of a stream, such as eight thumbnails. `detail` is the size of a picture or the
 // richness of a voice, and `rate` is how often a frame or a packet of sound arrives.
 pub data Feed { count: Count, detail: Level = :high, rate: Level = :high }
