@@ -1,8 +1,9 @@
 // What a ladder does well and badly in one meeting: the speeds that each rung serves, the capacity
 // that it leaves unused, and what each step accomplishes.
 import ./costs { Total }
-import ./ladder { Rung, first_fit }
-import ./quality { Step }
+import ./ladder { Rung, first_fit, rungs_for }
+import ./plan { Meeting, Plan }
+import ./quality { Step, is_within }
 
 // The speeds at which the ladder stops at one rung: from its total up to, but not including,
 // `ceiling`. Full quality has no ceiling.
@@ -72,11 +73,35 @@ pub type Effect =
 pub fn effect_of(step: Step, above: Rung, below: Rung) -> Effect {
   claim (result is :saves(_)) == (below.total < above.total)
   claim if result is :saves(saving) { saving == above.total - below.total }
+  claim (result is :costs_more(_)) == (below.total > above.total)
+  claim if result is :costs_more(extra) { extra == below.total - above.total }
 
   if below.total < above.total { return :saves(above.total - below.total) }
   if below.total > above.total { return :costs_more(below.total - above.total) }
   if below.call != above.call { return :saves_nothing }
   if above.call.of(step.stream).count == 0 { :no_stream } else { :already_lower }
+}
+
+// The reason that's given for a step is true. No two of these can both hold, so it's the only one
+// that could have been given.
+pub proof fn reasons_are_true(plan: Plan, meeting: Meeting, at: Size) {
+  require at < plan.steps.size
+
+  spec step = plan.steps[at]
+  spec above = rungs_for(plan, meeting)[at]
+  spec below = rungs_for(plan, meeting)[at + 1]
+  spec before = above.call.of(step.stream)
+  spec lowers_quality = before.count > 0
+    and not is_within(before, step.cut)
+    and is_within(below.call.of(step.stream), step.cut)
+
+  claim match effect_of(step, above, below) {
+    :no_stream => before.count == 0 and below == above
+    :already_lower => before.count > 0 and is_within(before, step.cut) and below == above
+    :saves(_) => lowers_quality and below.total < above.total
+    :saves_nothing => lowers_quality and below.total == above.total
+    :costs_more(_) => lowers_quality and below.total > above.total
+  }
 }
 
 // Returns, for each step, whether it saves nothing in any of the meetings that have these rungs.

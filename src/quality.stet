@@ -61,6 +61,15 @@ spec fn is_at_most(level: Level, ceiling: Level) -> Bool {
   level == ceiling or level is :low or ceiling is :high
 }
 
+// The feed is at or below the cut's ceiling.
+pub spec fn is_within(feed: Feed, cut: Cut) -> Bool {
+  match cut {
+    :detail(level) => is_at_most(feed.detail, level)
+    :rate(level) => is_at_most(feed.rate, level)
+    :keep(most) => feed.count <= most
+  }
+}
+
 pub fn full_quality(counts: PerStream<Count>) -> Call {
   claim every stream: Stream {
     result.of(stream) == Feed { count: counts.of(stream), detail: :high, rate: :high }

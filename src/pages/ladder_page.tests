@@ -26,6 +26,18 @@ test "a step that costs more is called out" {
   expect screen.contains("▲ 1,736") and screen.contains("costs 100 kbit/s more")
 }
 
+test "a step that comes too late is told from one that lowers quality for nothing" {
+  expect screen_after(down.repeat(5) + right)
+    .contains("Team: this step does nothing, as the stream is already that low.")
+
+  var plan = sample.starting_plan
+  plan.costs.speaker.media.medium.high = 1500
+  var driver = Driver.new(plan)
+  screen = driver.press(down.repeat(4))
+  expect screen.contains("4 Speaker to 360p useless = 1,636")
+  expect screen.contains("One-to-one: this step lowers quality and saves nothing.")
+}
+
 test "the table scrolls sideways to the selected meeting" {
   var plan = sample.starting_plan
   for number in 1..=20 {
