@@ -44,7 +44,8 @@ pub fn bands_of(rungs: [Rung]) -> List<Band> {
 
 pub spec fn is_band_of(band: Band, rungs: [Rung]) -> Bool {
   band.rung < rungs.size and band.total == rungs[band.rung].total and match band.ceiling {
-    some(ceiling) => band.total < ceiling
+    some(ceiling) => band.rung > 0
+      and band.total < ceiling
       and every higher in 0..band.rung { ceiling <= rungs[higher].total }
     none => band.rung == 0
   }
@@ -60,6 +61,75 @@ pub proof fn bands_agree_with_the_ladder(rungs: [Rung], speed: Int) {
   claim every band in bands_of(rungs) {
     if band.has(speed) { first_fit(rungs, speed) == some(band.rung) }
   }
+}
+
+// Each speed that has a call is in a band.
+pub proof fn every_call_has_a_band(rungs: [Rung], speed: Int) {
+  claim if first_fit(rungs, speed) is some(rung) {
+    any band in bands_of(rungs) { band.rung == rung and band.has(speed) }
+  }
+}
+
+// The capacity that's left unused at this speed while something is being given up. What's left at
+// full quality is spare, and with no call nothing is counted.
+pub fn waste_at(rungs: [Rung], speed: Int) -> Size {
+  claim match first_fit(rungs, speed) {
+    none | some(0) => result == 0
+    some(rung) => rungs[rung].total + result == speed
+  }
+
+  if first_fit(rungs, speed) is some(rung) and rung > 0 { speed - rungs[rung].total } else { 0 }
+}
+
+// A band's worst waste is what's wasted at its fastest speed, and none of its speeds wastes more.
+pub proof fn worst_waste_is_reached(rungs: [Rung], speed: Int) {
+  claim every band in bands_of(rungs) {
+    match band.worst_waste() {
+      some(worst) => band.has(band.total + worst)
+        and waste_at(rungs, band.total + worst) == worst
+        and (if band.has(speed) { waste_at(rungs, speed) <= worst })
+      none => band.rung == 0
+    }
+  }
+}
+
+// The most that's wasted at any speed, or none if the ladder never stops below full quality.
+pub fn most_waste(rungs: [Rung]) -> Int? {
+  claim (result is none) == every rung in rungs { rung.total >= rungs[0].total }
+  claim every speed: Int { waste_at(rungs, speed) <= (result else 0) }
+  claim if result is some(most) {
+    any speed: Int { waste_at(rungs, speed) == most }
+  }
+
+  bands = bands_of(rungs)
+  most = bands.filter_map(band => band.worst_waste()).max()
+  prove every band in bands { (band.worst_waste() else 0) <= (most else 0) }
+  prove every speed: Int { waste_at(rungs, speed) <= (most else 0) } by {
+    every_call_has_a_band(rungs, speed)
+    worst_waste_is_reached(rungs, speed)
+  }
+
+  proof worst_waste_is_reached(rungs, 0)
+  prove if most is some(worst) {
+    any band in bands {
+      band.worst_waste() == most and waste_at(rungs, band.total + worst) == worst
+    }
+  }
+
+  most
+}
+
+// The slowest speed that gets more than this one does, or none if this one gets full quality.
+pub fn speed_for_better(rungs: [Rung], speed: Int) -> Total? {
+  spec higher = rungs[..first_fit(rungs, speed) else rungs.size]
+  claim (result is none) == higher.is_empty()
+  claim if result is some(needed) {
+    needed > speed
+      and (any rung in higher { rung.total == needed })
+      and every between in speed..needed { first_fit(rungs, between) == first_fit(rungs, speed) }
+  }
+
+  rungs[..first_fit(rungs, speed) else rungs.size].min_by(rung => rung.total)?.total
 }
 
 pub type Effect =

@@ -3,7 +3,7 @@ import extra/term_ui as ui
 import extra/tui { Run, Style }
 import ../app { App }
 import ../costs { Costs }
-import ../findings { bands_of }
+import ../findings { speed_for_better, waste_at }
 import ../ladder { Rung, first_fit }
 import ../picture
 import ../quality { Feed, Stream }
@@ -25,7 +25,7 @@ pub fn show(edit app: App) {
     headroom(rungs, rung, app.speed)
   } else {
     meeting_picker.show(edit app, "{at_speed}: no rung fits")
-    no_call(rungs)
+    no_call(rungs, app.speed)
   }
 
   if ui.is_pressed(:up, help: "faster") { app.speed_up() }
@@ -67,21 +67,21 @@ fn bill_row(costs: Costs, stream: Stream, feed: Feed) -> List<Run> {
 }
 
 fn headroom(rungs: [Rung], rung: Size, speed: Int) {
-  unused = words.speed(speed - rungs[rung].total)
-  if bands_of(rungs).first_where(band => band.rung == rung)?.ceiling is some(ceiling) {
+  if speed_for_better(rungs, speed) is some(needed) {
+    waste = words.speed(waste_at(rungs, speed))
     ui.label(
-      "{unused} is wasted. Anything better needs {words.speed(ceiling)}.",
+      "{waste} is wasted. Anything better needs {words.speed(needed)}.",
       style: sheet.warning,
     )
   } else {
-    ui.label("{unused} is spare.")
+    ui.label("{words.speed(speed - rungs[rung].total)} is spare.")
   }
 
   ui.spacer()
 }
 
-fn no_call(rungs: [Rung]) {
-  cheapest = rungs.map(rung => rung.total).min() else panic("a ladder always has full quality")
+fn no_call(rungs: [Rung], speed: Int) {
+  cheapest = speed_for_better(rungs, speed) else panic("a ladder always has full quality")
   ui.spacer()
   ui.label("Nobody sees or hears anything.", style: sheet.alarm, align: :center)
   ui.label("The cheapest rung needs {words.speed(cheapest)}.", align: :center)

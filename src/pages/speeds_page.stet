@@ -2,8 +2,8 @@
 import extra/term_ui as ui
 import extra/tui { Run, Style }
 import ../app { App }
-import ../findings { Band, bands_of }
-import ../ladder { Rung, first_fit }
+import ../findings { Band, bands_of, most_waste, waste_at }
+import ../ladder { Rung }
 import ../quality { Call, Stream }
 import ../sheet { Heading, Scrolling }
 import ../words
@@ -30,7 +30,7 @@ pub fn show(edit app: App) {
     app.speed = if selected < bands.size { bands[selected].total } else { 0 }
   }
 
-  waste_chart(rungs, bands)
+  waste_chart(rungs)
 }
 
 fn rows(rungs: [Rung], bands: [Band]) -> List<List<Run>> {
@@ -62,8 +62,8 @@ fn feed_cell(stream: Stream, full: Call, above: Call, call: Call) -> Run {
   Run { text: words.feed(stream, call.of(stream)), style }
 }
 
-fn waste_chart(rungs: [Rung], bands: [Band]) {
-  worst = bands.filter_map(band => band.worst_waste()).max()
+fn waste_chart(rungs: [Rung]) {
+  worst = most_waste(rungs)
     else return ui.label("No step saves anything here, so it's full quality or no call.")
 
   ui.label(
@@ -80,9 +80,4 @@ fn waste_chart(rungs: [Rung], bands: [Band]) {
     ui.label("0", style: sheet.muted, width: :fill)
     ui.label("waste at each speed, up to {words.speed(full)}", style: sheet.muted)
   })
-}
-
-// With no call, nothing is counted as wasted.
-fn waste_at(rungs: [Rung], speed: Int) -> Size {
-  if first_fit(rungs, speed) is some(rung) { speed - rungs[rung].total } else { 0 }
 }

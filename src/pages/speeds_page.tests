@@ -1,5 +1,6 @@
 import ../driver { Driver, down, end, right, screen_after }
 import ../plan { Plan }
+import ../quality { Step }
 import ../sample
 
 test "each band of speeds says what's received, and the most that's wasted" {
@@ -27,4 +28,16 @@ test "a narrow screen says that columns are left out" {
   var driver = Driver.new(size: (50, 24))
   expect driver.press("4").contains("2 more columns")
     and not screen_after("4").contains("more column")
+}
+
+test "the chart of waste rises through a band, and is empty where there's no call" {
+  var plan = Plan { ..sample.starting_plan, steps: [Step { stream: :speaker, cut: :keep(0) }] }
+  plan.costs.voices.media.high.high = 1564  // The voice is then half of the total.
+  var driver = Driver.new(plan, (48, 24))
+  _ = driver.press("4")
+  expect driver.render().text().lines()[18..21] == [
+    "                                         ▁▂▂▄▅▆▇",
+    "                                  ▂▃▄▄▅▇████████",
+    "                          ▁▂▃▅▆▆▇███████████████",
+  ]
 }
