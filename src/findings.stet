@@ -1,7 +1,7 @@
 // What a ladder does well and badly in one meeting: the speeds that each rung serves, the capacity
 // that it leaves unused, and what each step accomplishes.
 import ./costs { Total }
-import ./ladder { Rung, first_fit, rungs_for }
+import ./ladder { Rung, first_fit, is_stop, rungs_for }
 import ./plan { Meeting, Plan }
 import ./quality { Step, is_within }
 
@@ -21,6 +21,15 @@ pub fn Band.worst_waste(self) -> Int? { (try @ceiling) - 1 - @total }
 pub fn bands_of(rungs: [Rung]) -> List<Band> {
   claim result.is_empty() == rungs.is_empty()
   claim every band in result { is_band_of(band, rungs) }
+  claim every at in 0..rungs.size {
+    if is_stop(rungs, at) {
+      any band in result { band.rung == at }
+    }
+  }
+
+  claim every at, band in result {
+    every faster in 0..at { result[faster].rung < band.rung }
+  }
 
   // The bands leave no gap, from any speed down to the cheapest rung's total.
   claim is_unbroken(result)

@@ -35,6 +35,11 @@ pub fn first_fit(rungs: [Rung], speed: Int) -> Size? {
   rungs.find_where(rung => rung.total <= speed)
 }
 
+// The ladder stops at this rung at some speed, as it's cheaper than all those above it.
+pub spec fn is_stop(rungs: [Rung], at: Int) -> Bool {
+  0 <= at < rungs.size and every higher in 0..at { rungs[at].total < rungs[higher].total }
+}
+
 // A faster connection never ends a call, or puts it on a lower rung.
 pub proof fn faster_is_never_worse(rungs: [Rung], slower: Int, faster: Int) {
   require slower <= faster

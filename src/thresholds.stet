@@ -1,7 +1,7 @@
 // The speeds at which a live call steps down and back up, and the rule that follows them.
 import ./costs { Total }
 import ./findings { bands_of }
-import ./ladder { Rung }
+import ./ladder { Rung, first_fit, is_stop }
 import ./plan { Percent }
 
 // A call leaves this rung as soon as the speed is below `down_below`. It comes back up to it once
@@ -22,10 +22,42 @@ pub spec fn is_safe_for(thresholds: [Threshold], rungs: [Rung]) -> Bool {
     }
 }
 
+// There's a threshold for each rung that the ladder ever stops at, and for no other.
+pub spec fn has_the_stops_of(thresholds: [Threshold], rungs: [Rung]) -> Bool {
+  (every each in thresholds { is_stop(rungs, each.rung) }) and every at in 0..rungs.size {
+    if is_stop(rungs, at) {
+      any each in thresholds { each.rung == at }
+    }
+  }
+}
+
+// Each is for a lower rung than those before it, and both of its speeds are slower.
+pub spec fn is_descending(thresholds: [Threshold]) -> Bool {
+  every at, lower in thresholds {
+    every higher in 0..at {
+      thresholds[higher].rung < lower.rung
+        and thresholds[higher].down_below > lower.down_below
+        and thresholds[higher].up_at > lower.up_at
+    }
+  }
+}
+
+// `up_at` is the slowest whole speed that's at least `margin` percent above the rung's total. The
+// lowest rung has no margin.
+pub spec fn has_margins(thresholds: [Threshold], margin: Percent) -> Bool {
+  every at, each in thresholds {
+    percent = if at == thresholds.size - 1 { 100 } else { 100 + margin }
+    100 * (each.up_at - 1) < percent * each.down_below <= 100 * each.up_at
+  }
+}
+
 // Returns the thresholds of each rung that the ladder ever stops at, highest first. The lowest has
 // no margin, since any call is better than none.
 pub fn thresholds_for(rungs: [Rung], margin: Percent) -> List<Threshold> {
   claim is_safe_for(result, rungs)
+  claim has_the_stops_of(result, rungs)
+  claim is_descending(result)
+  claim has_margins(result, margin)
 
   var thresholds = bands_of(rungs).map(band => Threshold {
     rung: band.rung,
@@ -35,6 +67,12 @@ pub fn thresholds_for(rungs: [Rung], margin: Percent) -> List<Threshold> {
 
   if edit thresholds.last() is some(lowest) { lowest.up_at = lowest.down_below }
   thresholds
+}
+
+// At each speed, the first threshold that's met is for the rung that the ladder stops at.
+pub proof fn thresholds_agree_with_the_ladder(rungs: [Rung], margin: Percent, speed: Int) {
+  claim thresholds_for(rungs, margin).first_where(each => each.down_below <= speed)?.rung
+    == first_fit(rungs, speed)
 }
 
 // Returns the position in `thresholds` that a call moves to from `current`, or none for no call.
