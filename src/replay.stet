@@ -1,7 +1,9 @@
 // Runs a call through a list of speeds, one for each second, and counts what happens to it.
-import ./ladder { Rung, first_fit }
-import ./plan { Caution }
-import ./thresholds { next_position, thresholds_for }
+import ./ladder { Rung, first_fit, is_stop }
+import ./plan { Caution, Percent }
+import ./thresholds {
+  Threshold, are_thresholds_of, is_next_position, next_position, thresholds_for,
+}
 
 // The rung for each second, or none while there's no call.
 pub type Course = List<Size?>
@@ -12,6 +14,11 @@ pub data Tally { changes: Int, seconds_held_down: Int, seconds_cut_off: Int }
 pub data Replay { speeds: List<Int>, plain: Course, cautious: Course }
 
 pub fn Replay.new(rungs: [Rung], caution: Caution, speeds: [Int]) -> Replay {
+  claim result.speeds == speeds
+  claim result.plain.size == speeds.size
+  claim every second, speed in speeds { result.plain[second] == first_fit(rungs, speed) }
+  claim is_cautious_course(result.cautious, rungs, caution, speeds)
+
   Replay {
     speeds,
     plain: plain_course(rungs, speeds),
@@ -32,20 +39,136 @@ fn plain_course(rungs: [Rung], speeds: [Int]) -> Course {
 fn cautious_course(rungs: [Rung], caution: Caution, speeds: [Int]) -> Course {
   claim result.size == speeds.size
   claim every second, speed in speeds { is_livable(result[second], rungs, speed) }
+  claim is_cautious_course(result, rungs, caution, speeds)
 
   thresholds = thresholds_for(rungs, caution.margin_percent)
   var course = Course(), position: Size? = 0
   for second, speed in speeds {
-    var steady = speed
-    for earlier in speeds[..second].last_items(caution.wait_seconds) {
-      steady = min(steady, earlier)
+    invariant course.size == second
+    invariant position is not some(at) or at < thresholds.size or second == 0
+    invariant thresholds.is_empty() or rung_at(thresholds, position) == rung_before(course, second)
+    invariant every done in 0..second {
+      is_right_move(
+        rungs,
+        caution.margin_percent,
+        speeds[done],
+        steady_speed(speeds, done, caution.wait_seconds),
+        rung_before(course, done),
+        course[done],
+      )
     }
 
+    steady = steady_speed(speeds, second, caution.wait_seconds)
+    spec current = position
     position = next_position(thresholds, position, speed, steady)
+    proof thresholds_give_the_right_move(
+      thresholds, rungs, caution.margin_percent, speed, steady, current, position,
+    )
     course.push(position.map(at => thresholds[at].rung))
   }
 
   course
+}
+
+// The slowest that the connection has been in this second, and in the `wait_seconds` before it.
+pub fn steady_speed(speeds: [Int], second: Size, wait_seconds: u8) -> Int {
+  require second < speeds.size
+
+  spec first = max(second - wait_seconds, 0)
+  claim every recent in first..=second { result <= speeds[recent] }
+  claim any recent in first..=second { result == speeds[recent] }
+
+  var steady = speeds[second]
+  for earlier in speeds[..second].last_items(wait_seconds) { steady = min(steady, earlier) }
+  steady
+}
+
+// Each second's rung follows from the one before it.
+pub spec fn is_cautious_course(
+  course: [Size?],
+  rungs: [Rung],
+  caution: Caution,
+  speeds: [Int],
+) -> Bool {
+  course.size == speeds.size and every second, speed in speeds {
+    steady = steady_speed(speeds, second, caution.wait_seconds)
+    is_right_move(
+      rungs,
+      caution.margin_percent,
+      speed,
+      steady,
+      rung_before(course, second),
+      course[second],
+    )
+  }
+}
+
+// A call begins by trying full quality.
+pub spec fn rung_before(course: [Size?], second: Int) -> Size? {
+  if 0 < second <= course.size { course[second - 1] } else { 0 }
+}
+
+// What a call does in one second. This is stated from the rungs' totals, and not from the
+// thresholds, so that it checks those too.
+pub spec fn is_right_move(
+  rungs: [Rung],
+  margin: Percent,
+  speed: Int,
+  steady: Int,
+  from: Size?,
+  to: Size?,
+) -> Bool {
+  if not is_livable(to, rungs, speed) { return false }
+  rung = to else return true
+  goes_down = from is some(above) and rung > above
+  goes_up = from is not some(below) or rung < below
+
+  is_stop(rungs, rung)
+    // It goes down only when it has to, and no further than the first rung that fits.
+    and (if goes_down {
+      every higher in 0..rung { rungs[higher].total > speed }
+    })
+    // It goes up only with its margin and its wait, unless it's coming back to the bottom.
+    and (if goes_up {
+      has_earned(rungs[rung], margin, steady) or is_cheapest(rungs[rung], rungs)
+    })
+    // It's never left below a rung that it has earned.
+    and every higher in 0..rung { not has_earned(rungs[higher], margin, steady) }
+}
+
+spec fn has_earned(rung: Rung, margin: Percent, steady: Int) -> Bool {
+  100 * steady >= (100 + margin) * rung.total
+}
+
+spec fn is_cheapest(rung: Rung, rungs: [Rung]) -> Bool {
+  every other in rungs { rung.total <= other.total }
+}
+
+pub spec fn rung_at(thresholds: [Threshold], position: Size?) -> Size? {
+  thresholds.get(try position)?.rung
+}
+
+pub proof fn thresholds_give_the_right_move(
+  thresholds: [Threshold],
+  rungs: [Rung],
+  margin: Percent,
+  speed: Int,
+  steady: Int,
+  current: Size?,
+  next: Size?,
+) {
+  require are_thresholds_of(thresholds, rungs, margin)
+  require is_next_position(thresholds, current, speed, steady, next)
+  require thresholds.is_empty() or (current else 0) < thresholds.size
+
+  claim is_right_move(
+    rungs,
+    margin,
+    speed,
+    steady,
+    rung_at(thresholds, current),
+    rung_at(thresholds, next),
+  )
 }
 
 // The call uses no more than the connection has, and is only cut off if no rung fits.

@@ -51,13 +51,18 @@ pub spec fn has_margins(thresholds: [Threshold], margin: Percent) -> Bool {
   }
 }
 
+// Only one list of thresholds meets all four.
+pub spec fn are_thresholds_of(thresholds: [Threshold], rungs: [Rung], margin: Percent) -> Bool {
+  is_safe_for(thresholds, rungs)
+    and has_the_stops_of(thresholds, rungs)
+    and is_descending(thresholds)
+    and has_margins(thresholds, margin)
+}
+
 // Returns the thresholds of each rung that the ladder ever stops at, highest first. The lowest has
 // no margin, since any call is better than none.
 pub fn thresholds_for(rungs: [Rung], margin: Percent) -> List<Threshold> {
-  claim is_safe_for(result, rungs)
-  claim has_the_stops_of(result, rungs)
-  claim is_descending(result)
-  claim has_margins(result, margin)
+  claim are_thresholds_of(result, rungs, margin)
 
   var thresholds = bands_of(rungs).map(band => Threshold {
     rung: band.rung,
@@ -75,6 +80,24 @@ pub proof fn thresholds_agree_with_the_ladder(rungs: [Rung], margin: Percent, sp
     == first_fit(rungs, speed)
 }
 
+// A call moves to a threshold that it meets. It goes down only past those that it doesn't meet, and
+// up exactly as far as the steady speed has earned. One that was cut off starts from the bottom.
+pub spec fn is_next_position(
+  thresholds: [Threshold],
+  current: Size?,
+  speed: Int,
+  steady: Int,
+  next: Size?,
+) -> Bool {
+  at = next else return every each in thresholds { each.down_below > speed }
+  from = current else thresholds.size - 1
+  at < thresholds.size
+    and thresholds[at].down_below <= speed
+    and (at <= from or every higher in 0..at { thresholds[higher].down_below > speed })
+    and (at >= from or thresholds[at].up_at <= steady)
+    and every higher in 0..at { thresholds[higher].up_at > steady }
+}
+
 // Returns the position in `thresholds` that a call moves to from `current`, or none for no call.
 // `steady` is the slowest that the connection has been for as long as the call has to wait.
 pub fn next_position(thresholds: [Threshold], current: Size?, speed: Int, steady: Int) -> Size? {
@@ -83,6 +106,13 @@ pub fn next_position(thresholds: [Threshold], current: Size?, speed: Int, steady
   claim (result is none) == every each in thresholds { each.down_below > speed }
   claim if result is some(at) {
     at < thresholds.size and (thresholds[at].down_below <= speed or thresholds[at].up_at <= speed)
+  }
+
+  // The replay is proved to meet these conditions.
+  spec is_in_order = is_descending(thresholds)
+    and every each in thresholds { each.down_below <= each.up_at }
+  claim if is_in_order and (current else 0) < thresholds.size {
+    is_next_position(thresholds, current, speed, steady, result)
   }
 
   first_that_fits = try thresholds.find_where(each => each.down_below <= speed)
