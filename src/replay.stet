@@ -11,7 +11,16 @@ pub type Course = List<Size?>
 pub data Tally { changes: Int, seconds_held_down: Int, seconds_cut_off: Int }
 
 // What the ladder alone does with some speeds, and what a call that follows the thresholds does.
-pub data Replay { speeds: List<Int>, plain: Course, cautious: Course }
+pub type Replay {
+  pub readonly speeds: List<Int>,
+  pub readonly plain: Course,
+  pub readonly cautious: Course,
+}
+  // Caution never puts a call above the plain ladder, and never costs it a second of being
+  // connected.
+  claim @cautious.size == @plain.size and every second, rung in @cautious {
+    rung == @plain[second] or is_held_down(rung, @plain[second])
+  }
 
 pub fn Replay.new(rungs: [Rung], caution: Caution, speeds: [Int]) -> Replay {
   claim result.speeds == speeds
@@ -26,9 +35,28 @@ pub fn Replay.new(rungs: [Rung], caution: Caution, speeds: [Int]) -> Replay {
   }
 }
 
-pub fn Replay.tally(self) -> Tally { tally_of(@cautious, @plain) }
+pub fn Replay.tally(self) -> Tally {
+  claim result.changes == changes_in(@cautious)
+  claim result.seconds_held_down
+    == range_list(0, @plain.size).count(second => is_held_down(@cautious[second], @plain[second]))
+  claim result.seconds_cut_off == @cautious.count(rung => rung is none)
 
-pub fn Replay.plain_tally(self) -> Tally { tally_of(@plain, @plain) }
+  tally_of(@cautious, @plain)
+}
+
+pub fn Replay.plain_tally(self) -> Tally {
+  claim result.changes == changes_in(@plain)
+
+  tally_of(@plain, @plain)
+}
+
+pub spec fn changes_in(course: [Size?]) -> Int {
+  range_list(1, course.size).count(second => course[second] != course[second - 1])
+}
+
+pub spec fn is_held_down(cautious: Size?, plain: Size?) -> Bool {
+  cautious is some(rung) and plain is some(higher) and higher < rung
+}
 
 // The ladder alone, which follows every twitch of the connection.
 fn plain_course(rungs: [Rung], speeds: [Int]) -> Course {

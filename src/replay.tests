@@ -32,6 +32,11 @@ test "changes, seconds held down and seconds cut off are counted" {
   expect tally_of([], []) == Tally { changes: 0, seconds_held_down: 0, seconds_cut_off: 0 }
 }
 
+test "there's one change between each stretch on a rung and the next" (course: List<Size?>) {
+  stretches = course.chunks_by(rung => rung)
+  expect tally_of(course, course).changes == max(stretches.size - 1, 0)
+}
+
 test "with no margin and no wait, a replay is the plain ladder" (
   totals: List<u8>,
   speeds: List<u8>,
