@@ -221,3 +221,55 @@ fn tally_of(course: [Size?], plain: [Size?]) -> Tally {
 
   counted
 }
+
+// The rules for a move leave no choice.
+pub proof fn only_one_move_is_right(
+  rungs: [Rung],
+  margin: Percent,
+  speed: Int,
+  steady: Int,
+  from: Size?,
+  one: Size?,
+  other: Size?,
+) {
+  require is_right_move(rungs, margin, speed, steady, from, one)
+  require is_right_move(rungs, margin, speed, steady, from, other)
+
+  claim one == other
+}
+
+// The picture doesn't flicker: a rung that didn't fit isn't back until a whole wait has passed.
+// Only the cheapest comes back sooner.
+pub proof fn a_call_does_not_flap(
+  rungs: [Rung],
+  caution: Caution,
+  speeds: [Int],
+  dip: Size,
+  later: Size,
+) {
+  require dip <= later <= dip + caution.wait_seconds and later < speeds.size
+
+  claim if Replay(rungs, caution, speeds).cautious[later] is some(rung) {
+    rungs[rung].total <= speeds[dip] or is_cheapest(rungs[rung], rungs)
+  }
+
+  if later > dip { a_call_does_not_flap(rungs, caution, speeds, dip, later - 1) }
+}
+
+// Nobody's call gets worse unless their connection does.
+pub proof fn only_slowing_lowers_a_call(
+  rungs: [Rung],
+  caution: Caution,
+  speeds: [Int],
+  second: Size,
+) {
+  require 0 < second < speeds.size and speeds[second] >= speeds[second - 1]
+
+  spec course = Replay(rungs, caution, speeds).cautious
+  claim if course[second - 1] is some(was) { course[second] is some(rung) and rung <= was }
+}
+
+pub proof fn no_caution_is_the_plain_ladder(rungs: [Rung], speeds: [Int]) {
+  spec replayed = Replay(rungs, Caution { margin_percent: 0, wait_seconds: 0 }, speeds)
+  claim replayed.cautious == replayed.plain
+}
