@@ -2,10 +2,10 @@
 // write keeps the two in step.
 import json { Json }
 import ./costs { Total, exact_total }
-import ./ladder { rungs_for }
-import ./plan { Meeting, Plan }
+import ./ladder { Rung, rungs_for }
+import ./plan { Meeting, Percent, Plan }
 import ./quality { Call }
-import ./thresholds { thresholds_for }
+import ./thresholds { Threshold, are_thresholds_of, thresholds_for }
 
 // A file that's written by hand can leave the thresholds out.
 pub data Saved { plan: Plan, thresholds: List<MeetingThresholds> = [] }
@@ -18,11 +18,40 @@ pub data SavedRung { rung: Size, down_below_kbps: Total, up_at_kbps: Int, receiv
 
 pub fn Saved.new(plan: Plan) -> Saved {
   claim result.plan == plan
+  claim result.thresholds.size == plan.meetings.size
+  claim every at, meeting in plan.meetings {
+    result.thresholds[at].meeting == meeting.name
+      and describes(
+        result.thresholds[at].rungs,
+        rungs_for(plan, meeting),
+        plan.caution.margin_percent,
+      )
+  }
+
+  // An app always has a rung to start on, and that's full quality.
+  claim every entry in result.thresholds { entry.rungs.first()?.rung == 0 }
 
   Saved { plan, thresholds: plan.meetings.map(meeting => meeting_thresholds(plan, meeting)) }
 }
 
+// The saved rungs have all of this ladder's thresholds, and what the ladder gives at each.
+pub spec fn describes(in_file: [SavedRung], rungs: [Rung], margin: Percent) -> Bool {
+  are_thresholds_of(thresholds_in(in_file), rungs, margin)
+    and every each in in_file { rungs.get(each.rung)?.call == each.receives }
+}
+
+spec fn thresholds_in(in_file: [SavedRung]) -> [Threshold] {
+  in_file.map(each => Threshold {
+    rung: each.rung,
+    down_below: each.down_below_kbps,
+    up_at: each.up_at_kbps,
+  })
+}
+
 fn meeting_thresholds(plan: Plan, meeting: Meeting) -> MeetingThresholds {
+  claim result.meeting == meeting.name
+  claim describes(result.rungs, rungs_for(plan, meeting), plan.caution.margin_percent)
+
   // An app that follows the file never asks for more than the speed that it has.
   claim every each in result.rungs {
     exact_total(plan.costs, each.receives) == each.down_below_kbps
