@@ -1,5 +1,7 @@
 // The saved file. It holds a plan together with the thresholds that follow from it, so that one
 // write keeps the two in step.
+part calling_app
+
 import json { Json }
 import ./costs { Total, exact_total }
 import ./ladder { Rung, rungs_for }
