@@ -3,6 +3,7 @@
 // Shows what a video call gives up as its connection slows. FILE holds the plan, and the thresholds
 // that are saved with it.
 import cli
+import file_changes
 import io
 import screen_io { ScreenIo }
 import terminal
@@ -16,6 +17,10 @@ import ./view
 data Options { file: cli.File }
 
 Options is cli.Cli { file as "FILE" }
+
+// The claims on these two cover all that the program does to files.
+claim never uses files except [file_changes.snapshot, PlanFile.write]
+claim never uses PlanFile.write except [PlanFile.save]
 
 type State { file: PlanFile, app: App }
 

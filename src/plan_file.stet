@@ -10,14 +10,24 @@ pub type PlanFile { path: Path, last_seen: Snapshot }
 
 pub fn open(path: Path) -> (PlanFile, App) {
   last_seen = file_changes.snapshot(path)
-  (PlanFile { path, last_seen }, app_for(last_seen.bytes))
+  opened = if last_seen.bytes is some(bytes) {
+    app_for(bytes)
+  } else {
+    App(
+      sample.starting_plan,
+      "That's a new file, so here is a sample to start from. Press s to save it.",
+    )
+  }
+
+  (PlanFile { path, last_seen }, opened)
 }
 
-fn app_for(contents: List<u8>?) -> App {
-  bytes = contents else return App(
-    sample.starting_plan,
-    "That's a new file, so here is a sample to start from. Press s to save it.",
-  )
+fn app_for(bytes: [u8]) -> App {
+  claim if Saved.from_json(bytes) returns in_file {
+    succeeds and result.plan == in_file.plan
+  } else {
+    fails
+  }
 
   found = Saved.from_json(bytes)
   if found.is_up_to_date() { return App(found.plan) }
@@ -25,6 +35,23 @@ fn app_for(contents: List<u8>?) -> App {
 }
 
 pub fn PlanFile.save(edit self, edit app: App, request: SaveRequest) {
+  claim app.plan == old app.plan
+  claim before PlanFile.write(file, written, overwrites) {
+    written == Saved(old app.plan).to_json().bytes
+      and overwrites == request.overwrites
+      and file.last_seen.bytes == old @last_seen.bytes
+  }
+
+  // A plan only counts as saved once it has been written.
+  claim before App.finish_save(_, _) { PlanFile.write returned _ }
+  claim if PlanFile.write returned _ {
+    app.kept_plan == app.plan and @last_seen.bytes == Saved(app.plan).to_json().bytes
+  } else {
+    app.kept_plan == old app.kept_plan
+      and app.is_done == old app.is_done
+      and @last_seen.bytes == old @last_seen.bytes
+  }
+
   contents = Saved(app.plan).to_json().into_bytes()
   @write(contents, request.overwrites) catch e {
     if e.reason is :changed { return app.ask_to_overwrite(request) }
@@ -36,6 +63,16 @@ pub fn PlanFile.save(edit self, edit app: App, request: SaveRequest) {
 }
 
 fn PlanFile.write(self, contents: [u8], overwrites: Bool) {
+  claim never uses files except [io.save, Snapshot.replace_if_unchanged]
+  claim before io.save(_, written, durable) { overwrites and written == contents and durable }
+  claim before Snapshot.replace_if_unchanged(seen, _, written) {
+    seen.bytes == @last_seen.bytes and written == contents
+  }
+
+  claim if succeeds {
+    io.save returned _ or Snapshot.replace_if_unchanged returned _
+  }
+
   if overwrites {
     io.save(@path, contents)
   } else {

@@ -81,3 +81,5 @@ pub fn Saved.to_json(self) -> Text { json.pretty(json.encode(self)) + "\n" }
 pub fn Saved.from_json(contents: [u8]) -> Saved { json.decode_saved<Saved>(contents) }
 
 pub proof fn reads_back(saved: Saved) { claim json.means_as_saved(saved.to_json(), saved) }
+
+pub proof fn comes_back_as_it_was(saved: Saved) { claim Saved.from_json(saved.to_json()) == saved }
