@@ -3,7 +3,7 @@ import extra/tui
 import server/scenarios {
   HostProcess, becomes_true, main_host, read_file, run_command, start_command, write_file,
 }
-import ./driver { down }
+import ./driver { down, escape }
 import ./plan { Plan }
 import ./sample
 import ./saved { Saved }
@@ -69,6 +69,93 @@ test "when two runs save at once, one wins and the other is asked" with scenario
     press(runs[winner], "", "Saved")
     press(runs[1 - winner], "y", "Saved")
     expect saved_margin() == u8(1 - winner)
+  })
+}
+
+type Margin = u8 where 14 <= it <= 16  // These are around the sample's, so that plans often match.
+type Action = set_margin(Margin) | undo | save(agrees: Bool) | other_saves(Margin) | other_scribbles
+type Actions = List<Action> where it.size <= 12
+
+fn file_with(margin: Margin) -> Text {
+  var plan = sample.starting_plan
+  plan.caution.margin_percent = margin
+  Saved(plan).to_json()
+}
+
+// Takes the actions in the program and in a plain model of it, and compares them after each one.
+fn expect_model_to_match(actions: [Action]) {
+  program = start()
+  var margins: List<Margin> = [15], kept: Margin = 15, on_disk: Text? = none, seen: Text? = none
+  for action in actions {
+    margin = margins[margins.size - 1]
+    match action {
+      :set_margin(typed) => {
+        program.type_text("7m{typed}\r")
+        if typed != margin { margins.push(typed) }
+      }
+      :undo => {
+        program.type_text("u")
+        if margins.size > 1 { _ = margins.pop() }
+      }
+      :save(agrees) => {
+        press(program, "s", if on_disk == seen { "Saved" } else { "Replace it?" })
+        if on_disk != seen {
+          if agrees { press(program, "y", "Saved") } else { press(program, escape, "q quit") }
+        }
+
+        if on_disk == seen or agrees {
+          (kept, on_disk, seen) = (margin, file_with(margin), file_with(margin))
+        }
+      }
+      :other_saves(theirs) => {
+        on_disk = file_with(theirs)
+        write_file("plan.json", file_with(theirs))
+      }
+      :other_scribbles => {
+        on_disk = "shopping list"
+        write_file("plan.json", "shopping list")
+      }
+    }
+
+    // Turning the page shows that all the keys so far have been handled.
+    press(program, "2", "overhead")
+    press(program, "7", "margin of {margins[margins.size - 1]}%")
+    expect screen(program).contains("unsaved") == (margins.last() != kept)
+    expect read_file("plan.json") == on_disk
+  }
+}
+
+test "the file changes only by a save, which asks first if something else changed it" (
+  actions: Actions,
+) with scenarios {
+  set_time_limit(120s)
+  scenarios.run(main, autostart: false, () => expect_model_to_match(actions))
+}
+
+test "an answer about replacing the file is only good for that save" with scenarios {
+  scenarios.run(main, autostart: false, () => expect_model_to_match([
+    :set_margin(16),
+    :other_scribbles,
+    :save(false),
+    :save(false),
+    :save(true),
+    :undo,
+    :other_saves(14),
+    :save(false),
+  ]))
+}
+
+test "a save on the way out asks too, and only quits once it's made" with scenarios {
+  scenarios.run(main, autostart: false, () => {
+    program = start()
+    write_file("plan.json", "shopping list")
+    press(program, "7m40\rqs", "Replace it?")
+    press(program, escape, "unsaved")
+    expect read_file("plan.json") == "shopping list"
+
+    press(program, "qs", "Replace it?")
+    program.type_text("y")
+    expect program.wait_for_exit(5s) == 0 and saved_margin() == 40
   })
 }
 
