@@ -1,7 +1,9 @@
 import ./connections { Conditions, Connection }
+import ./driver { Driver, down, right }
 import ./plan { Caution }
 import ./replay { Replay }
 import ./sample
+import ./words
 
 const sample_text = Saved(sample.starting_plan).to_json()
 
@@ -70,4 +72,33 @@ test "so does one that follows any plan's" (plan: Plan, choices: List<(u8, Bool,
   })
 
   expect_file_to_match_replay(plan, speeds)
+}
+
+fn count_changes(course: [Size?]) -> Int { course.chunks_by(rung => rung).size - 1 }
+
+// The proofs stop before the pages, which could pass them the wrong plan, meeting or caution.
+test "after edits, each meeting's Replay and Thresholds pages show what would be saved" {
+  meeting = each(0..sample.starting_plan.meetings.size)
+  var driver = Driver.new()
+  replay_screen = driver.press("{down.repeat(4)}x6m40\rw7\rp6000\rn{right.repeat(meeting)}")
+  thresholds_screen = driver.press("7")
+  plan = driver.app.plan
+  in_file = Saved(plan).thresholds[meeting].rungs
+
+  rows = in_file.map(entry => {
+    speeds = "{entry.down_below_kbps.with_commas()} {entry.up_at_kbps.with_commas()}"
+    "\n{entry.rung} {words.rung_name(plan.steps, entry.rung)} {speeds}"
+  })
+
+  expect thresholds_screen.contains("Come back up at" + rows.join("") + "\n")
+
+  for connection in Connection.all {
+    speeds = connection.speeds(Conditions { peak_kbps: 6000, seed: 2 })
+    plain = speeds.map(speed => in_file.first_where(entry => entry.down_below_kbps <= speed)?.rung)
+    followed = follow(in_file, 7, speeds)
+    held = List.filled_by(speeds.size, at => followed[at] != plain[at]).count(is_held => is_held)
+    cut_off = followed.count(rung => rung is none)
+    changes = "{count_changes(plain)} {count_changes(followed)}"
+    expect replay_screen.contains("{connection.title} {changes} {held} s {cut_off} s")
+  }
 }

@@ -1,4 +1,4 @@
-import ../driver { Driver, down, escape, right, screen_after }
+import ../driver { Driver, down, escape, left, right, screen_after }
 import ../sample
 
 test "each stream has a cost at each quality, and an overhead at each rate" {
@@ -12,6 +12,25 @@ test "a cost that's entered goes into the ladder's totals" {
   expect driver.press("2{down.repeat(5)}{right}\r").contains("Speaker, 360p at 15 fps")
   expect driver.press("123\r").contains("▸123 at 15 fps")
   expect driver.press("1").contains("8 Speaker to 15 fps 229 ")
+}
+
+test "each cell changes its own cost, and nothing else" {
+  (stream, line, column) = (each(Stream.all), each(0..4), each(0..3))
+  var expected = sample.starting_plan
+  edit prices = expected.costs.of(stream)
+  edit by_rate = if line == 3 { prices.overhead } else { prices.media.at(Level.all[line]) }
+  match column {
+    0 => by_rate.high = 77
+    1 => by_rate.medium = 77
+    else => by_rate.low = 77
+  }
+
+  var driver = Driver.new()
+  _ = driver.press(
+    "2{down.repeat(4 * Int(stream) + line)}{right.repeat(3)}{left.repeat(2 - column)}"
+  )
+  _ = driver.press("\r77\r")
+  expect driver.app.plan == expected
 }
 
 test "an overhead is paid once for each copy" {
