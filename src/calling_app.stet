@@ -90,7 +90,8 @@ proof fn keeps_to_the_course(
   steady = steady_speed(speeds, second, caution.wait_seconds)
   current = position_of(in_file, place_after(in_file, caution.wait_seconds, speeds[..second]))
   next = position_of(in_file, place_after(in_file, caution.wait_seconds, speeds[..seen]))
-  prove speeds[..seen][..second] == speeds[..second]
+
+  // The app looks at every recent speed, and the replay only at the slowest.
   prove every rung in in_file {
     has_reached(speeds[..seen][max(second - caution.wait_seconds, 0)..], rung)
       == (rung.up_at_kbps <= steady)

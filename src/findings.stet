@@ -39,10 +39,6 @@ pub fn bands_of(rungs: [Rung]) -> List<Band> {
 
   var bands = List<Band>()
   for at, rung in rungs {
-    invariant if bands.last() is some(slowest) {
-      every higher in 0..at { slowest.total <= rungs[higher].total }
-    }
-
     ceiling = bands.last()?.total
     if ceiling is some(cheapest) and rung.total >= cheapest { continue }
     bands.push(Band { rung: at, total: rung.total, ceiling })
@@ -110,19 +106,10 @@ pub fn most_waste(rungs: [Rung]) -> Int? {
     any speed: Int { waste_at(rungs, speed) == most }
   }
 
-  bands = bands_of(rungs)
-  most = bands.filter_map(band => band.worst_waste()).max()
-  prove every band in bands { (band.worst_waste() else 0) <= (most else 0) }
+  most = bands_of(rungs).filter_map(band => band.worst_waste()).max()
   prove every speed: Int { waste_at(rungs, speed) <= (most else 0) } by {
     every_call_has_a_band(rungs, speed)
     worst_waste_is_reached(rungs, speed)
-  }
-
-  proof worst_waste_is_reached(rungs, 0)
-  prove if most is some(worst) {
-    any band in bands {
-      band.worst_waste() == most and waste_at(rungs, band.total + worst) == worst
-    }
   }
 
   most

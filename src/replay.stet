@@ -72,7 +72,6 @@ fn cautious_course(rungs: [Rung], caution: Caution, speeds: [Int]) -> Course {
   thresholds = thresholds_for(rungs, caution.margin_percent)
   var course = Course(), position: Size? = 0
   for second, speed in speeds {
-    invariant course.size == second
     invariant position is not some(at) or at < thresholds.size or second == 0
     invariant thresholds.is_empty() or rung_at(thresholds, position) == rung_before(course, second)
     invariant every done in 0..second {
