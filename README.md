@@ -36,22 +36,56 @@ and what a person `receives`. A calling app that does this each second behaves a
    the `plan.caution.wait_seconds` before it.
 
 ## What's proved
-For any ladder, costs and meeting:
+For any ladder, costs, meeting, margin, wait and speeds:
+
+**The ladder**
 - At each speed, the ladder stops at the first rung whose total fits, and reports that none does only
   if none does. A faster connection never gets a lower rung.
 - Going down a rung never raises any stream's count, detail or rate. A step changes only what it names.
 - A rung's total includes every stream and its overhead exactly once.
-- The bands of speeds agree with the ladder and leave no gap. A step's saving is the difference of its
-  two totals, and it's called useless exactly when it saves nothing in any meeting.
-- A replayed call never uses more than the connection has, and is cut off only if no rung fits.
-- A saved rung's `down_below_kbps` is the total of what it `receives`, and its `up_at_kbps` is no lower.
-- The JSON that's written means exactly the plan and thresholds that it was written from.
 
-## What's only tested
-The screens and keys, the waste figures, the made-up connections, the counts of changes, when a call
-steps back up, and reading and writing the file itself, which is also tried with a failing disk, a power
-cut and two runs at once. So is the rule that an app which follows the saved thresholds behaves as the
-replay did. Numbers' ranges and meetings' names are checked as they're typed or read.
+**Waste and useless steps**
+- The bands of speeds agree with the ladder and leave no gap.
+- Below full quality, waste is the speed less the rung's total. The most that's given for a band, or
+  for a meeting, is wasted at some speed, and no speed there wastes more. The speed that anything better
+  needs is the slowest that gets more.
+- A step's saving or extra cost is the difference of its two totals, and the reason that's given for
+  saving nothing is true. It's called useless exactly when it saves nothing in any meeting.
+
+**Thresholds and replays**
+- Each rung that the ladder ever stops at has thresholds, highest first, and no other rung has. They are
+  its total, and its total plus the margin, rounded up. The lowest has no margin.
+- A replayed call never uses more than the connection has, and is cut off only if no rung fits.
+- It steps down only when its rung no longer fits, and then to the first that does. So it gets worse
+  only when the connection does.
+- It climbs only with its margin and its wait, except when it comes back to the lowest rung, and it's
+  never left below a rung that it has earned. So a rung that didn't fit isn't back within the wait,
+  unless it's the lowest. With no margin and no wait, it does what the plain ladder does.
+- The counts of changes, with the thresholds and without, and of seconds held down and cut off are exact.
+
+**The file**
+- It has the plan, and those thresholds for every meeting. Each rung `receives` what the ladder gives
+  there, whose total is its `down_below_kbps`.
+- An app that follows the three rules above is on the replay's rung in every second.
+- A save writes the current plan with its thresholds, and nothing else writes a file. What it writes
+  reads back as the same plan. A file that can't be read as a plan is refused.
+- A save is marked as done only once its write has succeeded. Unless it was told to overwrite, that
+  write is on condition that the file is still as it was last seen.
+
+## Where the proofs stop
+- They're about calls that return, and don't rule out a panic.
+- They stop before the screens and keys. That a page asks about the right plan and meeting, and shows
+  the answer in the right words and place, is only tested. So are the lines of the bill, and that a save
+  is told to overwrite only after you answer `y`.
+- The calling app in the proof is a model of the three rules, in src/calling_app.stet.
+- They stop at the library's calls to read and write the file. That it's the right file, that a change
+  by something else is noticed, and that a save is all or nothing are only tested: with another writer,
+  two runs at once, a failing disk and a power cut.
+
+## What else is only tested
+Editing and undo, the charts and the sketch, the made-up connections, which files count as invalid, and
+the notice that a file's thresholds are out of date. Numbers' ranges and meetings' names are checked at
+run time, as they're typed or read.
 
 ## The code
 In src/, quality, costs, plan, ladder, findings, thresholds, connections and replay have the rules, and
