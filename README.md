@@ -68,7 +68,7 @@ For any ladder, costs, meeting, margin, wait and speeds:
   there, whose total is its `down_below_kbps`.
 - An app that follows the three rules above is on the replay's rung in every second.
 - A save writes the current plan with its thresholds, and nothing else writes a file. What it writes
-  reads back as the same plan. A file that can't be read as a plan is refused.
+  reads back as the same plan.
 - A save is marked as done only once its write has succeeded. Unless it was told to overwrite, that
   write is on condition that the file is still as it was last seen.
 
@@ -83,9 +83,9 @@ For any ladder, costs, meeting, margin, wait and speeds:
   two runs at once, a failing disk and a power cut.
 
 ## What else is only tested
-Editing and undo, the charts and the sketch, the made-up connections, which files count as invalid, and
-the notice that a file's thresholds are out of date. Numbers' ranges and meetings' names are checked at
-run time, as they're typed or read.
+Editing and undo, the charts and the sketch, the made-up connections, refusing a file that isn't a plan,
+and the notice that a file's thresholds are out of date. Numbers' ranges and meetings' names are checked
+at run time, as they're typed or read.
 
 ## The code
 In src/, quality, costs, plan, ladder, findings, thresholds, connections and replay have the rules, and

@@ -36,6 +36,7 @@ fn app_for(bytes: [u8]) -> App {
 
 pub fn PlanFile.save(edit self, edit app: App, request: SaveRequest) {
   claim app.plan == old app.plan
+  claim PlanFile.write.calls.size == 1
   claim before PlanFile.write(file, written, overwrites) {
     written == Saved(old app.plan).to_json().bytes
       and overwrites == request.overwrites
