@@ -1,4 +1,4 @@
-import ./driver { Driver, screen_after }
+import ./driver { Driver, left, screen_after }
 import ./plan { Plan }
 
 test "Tab goes round the pages in the order of their numbers" {
@@ -27,4 +27,12 @@ test "any plan can be drawn at any size" (plan: Plan, page: Page, columns: u8, r
   var driver = Driver.new(plan, (Int(columns), Int(rows)))
   driver.app.page = page
   _ = driver.render()
+}
+
+test "meetings whose long names begin alike can be told apart" {
+  var driver = Driver.new()
+  _ = driver.press("3rCustomer webinar, 10 people\raCustomer webinar, 50 people\r")
+  second = driver.press("7").lines()[2]
+  first = driver.press(left).lines()[2]
+  expect first.contains("Customer") and second.contains("Customer") and first != second
 }
