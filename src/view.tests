@@ -1,5 +1,6 @@
 import ./driver { Driver, left, screen_after }
-import ./plan { Plan }
+import ./plan { Meeting, Meetings, Name, Plan }
+import ./sample
 
 test "Tab goes round the pages in the order of their numbers" {
   for at, _ in Page.all {
@@ -35,4 +36,19 @@ test "meetings whose long names begin alike can be told apart" {
   second = driver.press("7").lines()[2]
   first = driver.press(left).lines()[2]
   expect first.contains("Customer") and second.contains("Customer") and first != second
+}
+
+// The meetings differ only in how their names end. That's before the place where a long name is
+// cut, at it, or after it.
+test "any two meetings can be told apart, on each page that's about one" (one: Name, other: Name) {
+  start = "m".repeat(each(0, 14, 40))
+  names = [start + one, start + other]
+  meetings = names.map(name => Meeting { ..sample.starting_plan.meetings[0], name })
+  var driver =
+    Driver.new(Plan { ..sample.starting_plan, meetings: Meetings.of(meetings) else return })
+
+  for page in "14567".chars {
+    (first, second) = (driver.press("{page}"), driver.press(left))
+    expect first.replace("▸", "") != second.replace("▸", "")
+  }
 }
