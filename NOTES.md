@@ -34,6 +34,8 @@
 - Numbers are whole. A cost or the peak speed is at most 4,294,967,295 kbit/s, a count 65,535, and the
   margin and the wait 255. A comma may only separate thousands.
 - There's always at least one meeting, and each has a different name that isn't blank.
+- A long name is cut to 16 columns, and the Meetings page has the selected one in full. If two names would
+  then have the same letters and digits, every meeting is shown with its number.
 - The list of steps to add offers the common limits on a count. A file that's edited by hand can have any.
 - Nothing is saved until `s`. With unsaved changes, `q` and Ctrl-C ask first. A second Ctrl-C, or a signal,
   discards them.

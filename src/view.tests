@@ -33,9 +33,10 @@ test "any plan can be drawn at any size" (plan: Plan, page: Page, columns: u8, r
 test "meetings whose long names begin alike can be told apart" {
   var driver = Driver.new()
   _ = driver.press("3rCustomer webinar, 10 people\raCustomer webinar, 50 people\r")
-  second = driver.press("7").lines()[2]
-  first = driver.press(left).lines()[2]
-  expect first.contains("Customer") and second.contains("Customer") and first != second
+  expect driver.press("").contains("\n2. Customer webina… ▸1 1 0 0")
+  expect driver.press("1").contains("1. Customer webina… ▸2. Customer webina…")
+  expect driver.press("7").contains("← 2. Customer webina… →")
+  expect driver.press(left).contains("← 1. Customer webina… →")
 }
 
 // The meetings differ only in how their names end. That's before the place where a long name is

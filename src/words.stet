@@ -1,4 +1,5 @@
 // How streams, qualities and steps are named for people.
+import unicode
 import extra/tui
 import ./findings { Band }
 import ./plan { Meeting }
@@ -71,8 +72,18 @@ pub fn speeds(band: Band) -> Text {
   "{band.total.with_commas()} to {(ceiling - 1).with_commas()}"
 }
 
-// A meeting's name, cut to share a line with other things.
-pub fn short_name(meeting: Meeting) -> Text { tui.truncate(meeting.name, 16) }
+// Each meeting's name, cut to share a line with other things. If two might then be taken for each
+// other, they're all numbered.
+pub fn short_names(meetings: [Meeting]) -> List<Text> {
+  names = meetings.map(meeting => tui.truncate(meeting.name, 16))
+  if Set.of(names.map(name => letters_and_digits(name))).size == names.size { return names }
+  List.filled_by(names.size, at => "{at + 1}. {names[at]}")
+}
+
+// The rest of a name can't be relied on to show, as with a space at its end or a control character.
+fn letters_and_digits(name: Str) -> List<Char> {
+  unicode.name_key(name).char_list().filter(c => unicode.is_letter(c) or unicode.is_digit(c))
+}
 
 // Points at what's selected, in a way that needs no color and doesn't change its width.
 pub fn marked(text: Str, is_selected: Bool) -> Text {

@@ -18,13 +18,14 @@ pub fn show(edit app: App) {
     Heading { title: "" },
   ]
 
-  for at, meeting in app.plan.meetings {
-    headings.push(Heading { title: words.marked(words.short_name(meeting), at == app.meeting) })
+  names = words.short_names(app.plan.meetings)
+  for at, name in names {
+    headings.push(Heading { title: words.marked(name, at == app.meeting) })
   }
 
   scrolling = Scrolling { pinned, focus: pinned + app.meeting }
   app.rung = sheet.show(headings, rows(app.plan), app.rung, scrolling)
-  explain_rung(app)
+  explain_rung(app, names[app.meeting])
 
   if ui.is_pressed(:char('K'), help: "move up") { app.move_step(-1) }
   if ui.is_pressed(:char('J'), help: "move down") { app.move_step(1) }
@@ -60,7 +61,7 @@ fn total_cell(plan: Plan, rungs: [Rung], rung: Size) -> Run {
   }
 }
 
-fn explain_rung(app: App) {
+fn explain_rung(app: App, meeting_name: Str) {
   rungs = app.rungs()
   effect: Text = if app.rung == 0 {
     "nothing is given up"
@@ -68,7 +69,7 @@ fn explain_rung(app: App) {
     effect_words(effect_of(app.plan.steps[app.rung - 1], rungs[app.rung - 1], rungs[app.rung]))
   }
 
-  ui.label("{words.short_name(app.current_meeting())}: {effect}.", style: Style { bold: true })
+  ui.label("{meeting_name}: {effect}.", style: Style { bold: true })
   ui.label(band_words(bands_of(rungs).first_where(band => band.rung == app.rung)))
 }
 

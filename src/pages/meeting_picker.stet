@@ -6,7 +6,7 @@ import ../words
 
 pub fn show(edit app: App, subject: Str) {
   name = Run {
-    text: "← {words.short_name(app.current_meeting())} →",
+    text: "← {words.short_names(app.plan.meetings)[app.meeting]} →",
     style: Style { color: :cyan, bold: true },
   }
 

@@ -15,7 +15,8 @@ pub fn show(edit app: App) {
 
   headings.push(Heading { title: "  Full quality" })
 
-  rows = List.filled_by(app.plan.meetings.size, at => row(app, at))
+  names = words.short_names(app.plan.meetings)
+  rows = List.filled_by(names.size, at => row(app, at, names[at]))
   app.meeting = sheet.show(headings, rows, app.meeting, Scrolling { focus: 1 + app.count_column })
   ui.label(app.current_meeting().name, style: Style { bold: true })
   ui.label("Each count is how many of that stream one person receives at full quality.")
@@ -31,9 +32,9 @@ pub fn show(edit app: App) {
   if ui.is_pressed(:right) and app.count_column + 1 < Stream.all.size { app.count_column += 1 }
 }
 
-fn row(app: App, at: Size) -> List<Run> {
+fn row(app: App, at: Size, name: Str) -> List<Run> {
   meeting = app.plan.meetings[at]
-  var cells: List<Run> = [Run { text: words.short_name(meeting) }]
+  var cells: List<Run> = [Run { text: name }]
   for column, stream in Stream.all {
     is_selected = at == app.meeting and column == app.count_column
     cells.push(Run {
