@@ -24,6 +24,15 @@ test "a name can't be blank, or another meeting's" {
   expect screen_after("3rPair\r").contains("Pair ▸1 1 0 0")
 }
 
+test "a name is another meeting's however its accents and the spaces around it are typed" {
+  var driver = Driver.new()
+  _ = driver.press("3rCaf\u{e9}\r{down}")
+  before = driver.app.plan
+  again = each("Cafe\u{301}", "Caf\u{e9}\u{a0}", "\u{3000}Caf\u{e9}")
+  expect driver.press(each("a", "r") + again + "\r").contains("already a meeting")
+  expect driver.app.plan == before
+}
+
 test "the last meeting can't be removed" {
   var driver = Driver.new()
   expect driver.press("3{down.repeat(3)}xxxx").contains("at least one meeting")
