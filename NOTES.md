@@ -33,7 +33,9 @@
 - The made-up speeds depend only on the peak speed and the seed, so ladders can be compared on them.
 - Numbers are whole. A cost or the peak speed is at most 4,294,967,295 kbit/s, a count 65,535, and the
   margin and the wait 255. A comma may only separate thousands.
-- There's always at least one meeting, and each has a different name that isn't blank.
+- There's always at least one meeting, and each has a different name that isn't blank. A typed name
+  isn't made different by spaces around it, or by how its accents are encoded. Names in a file only have
+  to differ in their bytes.
 - A long name is cut to 16 columns, and the Meetings page has the selected one in full. If two names would
   then have the same letters and digits, every meeting is shown with its number.
 - The list of steps to add offers the common limits on a count. A file that's edited by hand can have any.

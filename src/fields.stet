@@ -1,4 +1,5 @@
 // The parts of a plan that are entered by typing, and what each one accepts.
+import unicode
 import ./costs { Kbps }
 import ./plan { Meeting, Name, Plan }
 import ./quality { Count, Level, Stream }
@@ -64,19 +65,20 @@ pub fn Field.set(self, edit plan: Plan, meeting: Size, typed: Str) {
     :count(stream) => {
       plan.meetings[meeting].counts.of(stream) = Count(parse_number(typed, u16.max_value()))
     }
-    :name => if typed.trim() != plan.meetings[meeting].name {
-      plan.meetings[meeting].name = unused_name(plan, typed)
+    :name => if unicode.trim(typed) != plan.meetings[meeting].name {
+      others = plan.meetings[..meeting] + plan.meetings[meeting + 1..]
+      plan.meetings[meeting].name = unused_name(others, typed)
     }
     :name_of_copy => {
-      copied = Meeting { ..plan.meetings[meeting], name: unused_name(plan, typed) }
+      copied = Meeting { ..plan.meetings[meeting], name: unused_name(plan.meetings, typed) }
       plan.meetings.insert(meeting + 1, copied)
     }
   }
 }
 
-fn unused_name(plan: Plan, typed: Str) -> Name {
-  name = Name.of(copy typed.trim()) else fail Refused { reason: "A name can't be blank." }
-  if plan.meetings.any(meeting => meeting.name == name) {
+fn unused_name(others: [Meeting], typed: Str) -> Name {
+  name = Name.of(copy unicode.trim(typed)) else fail Refused { reason: "A name can't be blank." }
+  if others.any(other => unicode.nfc(unicode.trim(other.name)) == unicode.nfc(name)) {
     fail Refused { reason: "There's already a meeting with that name." }
   }
 

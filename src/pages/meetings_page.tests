@@ -33,6 +33,12 @@ test "a name is another meeting's however its accents and the spaces around it a
   expect driver.app.plan == before
 }
 
+test "a meeting's own name can be typed again in another way" {
+  var driver = Driver.new()
+  _ = driver.press("3rCafe\u{301}\rrCaf\u{e9}\u{a0}\r")
+  expect driver.app.plan.meetings[0].name == "Caf\u{e9}"
+}
+
 test "the last meeting can't be removed" {
   var driver = Driver.new()
   expect driver.press("3{down.repeat(3)}xxxx").contains("at least one meeting")
