@@ -24,6 +24,19 @@ test "a ladder with no steps has one band" {
   expect driver.press("4").contains("full quality or no call")
 }
 
+test "a step can save something and still leave the call dearer than full quality" {
+  var plan = sample.starting_plan
+  plan.steps = [
+    Step { stream: :speaker, cut: :detail(:medium) },
+    Step { stream: :speaker, cut: :rate(:medium) },
+  ]
+  plan.costs.speaker.media.medium.high = 2000
+  plan.costs.speaker.media.medium.medium = 1600
+  var driver = Driver.new(plan)
+  expect driver.press("{down}{down}").contains("this step saves 430 kbit/s")
+  expect driver.press("4").contains("No rung costs less than full quality")
+}
+
 test "a narrow screen says that columns are left out" {
   var driver = Driver.new(size: (50, 24))
   expect driver.press("4").contains("2 more columns")
