@@ -1,6 +1,6 @@
 import ../driver { Driver, down, end, right, screen_after }
 import ../plan { Plan }
-import ../quality { Step }
+import ../quality { Cut, Level, Step }
 import ../sample
 
 test "each band of speeds says what's received, and the most that's wasted" {
@@ -53,4 +53,50 @@ test "the chart of waste rises through a band, and is empty where there's no cal
     "                                  ▂▃▄▄▅▇████████",
     "                          ▁▂▃▅▆▆▇███████████████",
   ]
+}
+
+type Price = u32 where it <= 5  // These are few, so that rungs often tie or cost more.
+type Cuts = List<Cut> where it.size <= 4
+
+// A meeting that has nothing but a speaker, with no overhead.
+fn speaker_plan(cuts: [Cut], prices: [Price; 9]) -> Plan {
+  var plan = Plan { ..sample.starting_plan, steps: cuts.map(cut => Step { stream: :speaker, cut }) }
+  plan.meetings[0].counts.voices = 0
+  for rate in Level.all {
+    plan.costs.speaker.overhead.at(rate) = 0
+    for detail in Level.all {
+      plan.costs.speaker.media.at(detail).at(rate) = prices[3 * Int(detail) + Int(rate)]
+    }
+  }
+
+  plan
+}
+
+// The proofs stop before the words, so this tries every speed below full quality for itself.
+test "what's said of waste and of where the ladder stops is true of any totals" (
+  cuts: Cuts,
+  prices: [Price; 9],
+) {
+  var driver = Driver.new(speaker_plan(cuts, prices))
+  totals = driver.app.rungs().map(rung => rung.total)
+  stops = List.filled_by(totals[0], speed => totals.find_where(total => total <= speed))
+
+  var wastes = List<Int>()
+  for rung in 1..totals.size {
+    screen = driver.press(down)
+    slowest = stops.find(rung) else {
+      expect screen.contains("The ladder never stops here")
+      continue
+    }
+
+    fastest = slowest + stops.count(stop => stop == rung) - 1
+    waste = fastest - totals[rung]
+    expect screen.contains("stops here at {slowest} to {fastest} kbit/s, and wastes up to {waste}.")
+    wastes.push(waste)
+  }
+
+  expect driver.press("4").contains(match wastes.max() {
+    some(most) => "The most is {most} kbit/s."
+    none => "No rung costs less than full quality"
+  })
 }
