@@ -64,7 +64,7 @@ fn feed_cell(stream: Stream, full: Call, above: Call, call: Call) -> Run {
 
 fn waste_chart(rungs: [Rung]) {
   worst = most_waste(rungs)
-    else return ui.label("No step saves anything here, so it's full quality or no call.")
+    else return ui.label("No rung costs less than full quality, so it's full quality or no call.")
 
   ui.label(
     "Waste is capacity left unused below full quality. The most is {words.speed(worst)}.",
