@@ -22,6 +22,9 @@ Options is cli.Cli { file as "FILE" }
 claim never uses files except [file_changes.snapshot, PlanFile.write]
 claim never uses PlanFile.write except [PlanFile.save]
 
+// Nothing else tells the engineer that the plan is saved.
+claim never uses App.finish_save except [PlanFile.save]
+
 type State { file: PlanFile, app: App }
 
 // How long the program has to finish after a signal such as SIGTERM.
