@@ -50,12 +50,14 @@ For any ladder, costs, meeting, margin, wait and speeds:
   for a meeting, is wasted at some speed, and no speed there wastes more. The speed that anything better
   needs is the slowest that gets more.
 - A step's saving or extra cost is the difference of its two totals, and the reason that's given for
-  saving nothing is true. It's called useless exactly when it saves nothing in any meeting.
+  saving nothing is true. It's called useless exactly when its rung costs no less than the one above, in
+  every meeting. Removing it can still change the rungs below.
 
 **Thresholds and replays**
 - Each rung that the ladder ever stops at has thresholds, highest first, and no other rung has. They are
   its total, and its total plus the margin, rounded up. The lowest has no margin.
-- A replayed call never uses more than the connection has, and is cut off only if no rung fits.
+- A replayed call never uses more than the connection has, and is cut off only if no rung fits. A rung
+  with every stream off costs nothing, so it always fits.
 - It steps down only when its rung no longer fits, and then to the first that does. So it gets worse
   only when the connection does.
 - It climbs only with its margin and its wait, except when it comes back to the lowest rung, and it's
@@ -75,17 +77,18 @@ For any ladder, costs, meeting, margin, wait and speeds:
 ## Where the proofs stop
 - They're about calls that return, and don't rule out a panic.
 - They stop before the screens and keys. That a page asks about the right plan and meeting, and shows
-  the answer in the right words and place, is only tested. So are the lines of the bill, and that a save
-  is told to overwrite only after you answer `y`.
+  the answer in the right words and place, is only tested. So are the lines of the bill, the question
+  about unsaved changes, and that a save is told to overwrite only after you answer `y`.
 - The calling app in the proof is a model of the three rules, in src/calling_app.stet.
 - They stop at the library's calls to read and write the file. That it's the right file, that a change
   by something else is noticed, and that a save is all or nothing are only tested: with another writer,
-  two runs at once, a failing disk and a power cut.
+  two runs at once, a failing disk and a power cut. A change that another program makes in the instant
+  before the write can be missed.
 
 ## What else is only tested
-Editing and undo, the charts and the sketch, the made-up connections, refusing a file that isn't a plan,
-and the notice that a file's thresholds are out of date. Numbers' ranges and meetings' names are checked
-at run time, as they're typed or read.
+Editing and undo, the charts and the sketch, the made-up connections, opening a file with the plan that
+it holds, refusing one that isn't a plan, and the notice that a file's thresholds are out of date.
+Numbers' ranges and meetings' names are checked at run time, as they're typed or read.
 
 ## The code
 In src/, quality, costs, plan, ladder, findings, thresholds, connections and replay have the rules, and
