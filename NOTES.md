@@ -8,6 +8,23 @@
 - **May a replay stay below the first rung that fits?** Separate thresholds for stepping down and
   back up only make sense if it may. So it may wait before it climbs, but it never stays on a rung
   that doesn't fit. The changes that the ladder makes with no waiting are counted beside it.
+- **Is a rung with every stream off still a call?** It's taken to be one, since it fits. So adding
+  "Voices off" to the end of the sample shows 0 s cut off on the train, where there were 48, and the call
+  then has to wait before its sound comes back. The alternative is to count that rung as no call.
+- **Is a step useless if it only pays off lower down?** It's called useless when its own rung saves
+  nothing. If the sample's Speaker costs 1,500 at both 720p and 360p at 30 fps, step 4 is useless, yet
+  removing it takes "Speaker to 15 fps" from 506 to 1,106. The alternative is to mark only a step whose
+  removal raises no total.
+- **Should `q` ask when the file is known not to match the screen?** It asks only about edits. It doesn't
+  if the file opened with out-of-date thresholds, which an app would go on using, or if something else
+  replaced the file and you declined to overwrite it. The alternative is to show both as unsaved.
+- **Should `y` cover a change that's made while its question is open?** It does: it replaces whatever is
+  there by then. The alternative is to ask again.
+- **Should unsaved work outlive a closed terminal, or Ctrl-C at "Save your changes?"** Both discard it,
+  even if it was `q` that asked. The alternatives are a recovery file, and having Ctrl-C cancel.
+- **Must the Speeds page show all four streams in 80 columns?** With 12 voices, 2 speakers, 49 thumbnails
+  and 2 screens, it leaves out Screen and says so. Only a wider terminal or the Call page shows it then.
+  The alternative is a key that scrolls sideways.
 
 ## Rules that must always hold
 1. At each speed, the ladder stops at the first rung whose total fits, or reports that none does.
@@ -39,7 +56,7 @@
 - A long name is cut to 16 columns, and the Meetings page has the selected one in full. If two names would
   then have the same letters and digits, every meeting is shown with its number.
 - The list of steps to add offers the common limits on a count. A file that's edited by hand can have any.
-- Nothing is saved until `s`. With unsaved changes, `q` and Ctrl-C ask first. A second Ctrl-C, or a signal,
-  discards them.
+- Nothing is saved until `s`. With unsaved changes, `q` and Ctrl-C ask first. Ctrl-C at that question,
+  or a signal, discards them.
 - A file that isn't a valid plan is refused with exit code 1. One whose thresholds don't match its plan
   opens with a notice, and the next save mends it.
