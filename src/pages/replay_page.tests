@@ -1,5 +1,6 @@
-import ../driver { Driver, screen_after }
+import ../driver { Driver, down, end, right, screen_after }
 import ../sample
+import ../saved { Saved, SavedRung }
 
 test "the sample's thresholds make fewer changes than its plain ladder on a crowded network" {
   var driver = Driver.new()
@@ -39,4 +40,42 @@ test "playing stops at the end, and starts again from the beginning" {
 
   expect driver.press("").contains("4:59 at") and not driver.app.is_playing
   expect driver.press(" ").contains("0:00 at") and driver.app.is_playing
+}
+
+// The table's last column, from the top.
+fn dead_air(screen: Str) -> List<Text> {
+  Connection.all.map(connection => {
+    line = screen.lines().first_where(line => line.starts_with(connection.title))
+      else panic("there's no row for {connection.title}")
+    line.words().list().last_items(2).join(" ")
+  })
+}
+
+test "the page has each connection's dead air, and says what that is" {
+  screen = screen_after("6")
+  expect dead_air(screen) == ["0 s", "0 s", "0 s", "1 s", "48 s"]
+  expect screen.contains("Held down Dead air\n") and not screen.contains("Cut off")
+  expect screen.contains(
+    "\nDead air is time with nothing received: no call, or every stream off.\n"
+  )
+}
+
+test "a rung with every stream off is dead air, and is still a rung that fits" {
+  var driver = Driver.new()
+  expect driver.press("{end}a{down.repeat(6)}\r").contains("17 Voices off")
+  one_to_one = driver.press("6")
+  expect dead_air(one_to_one) == ["0 s", "0 s", "0 s", "5 s", "80 s"]
+  expect one_to_one.contains("{Connection.train.title} 38 19 81 s 80 s")
+  expect dead_air(driver.press(right)) == ["0 s", "0 s", "0 s", "8 s", "80 s"]
+  expect Saved(driver.app.plan).thresholds[0].rungs.last()
+    is some(SavedRung { rung: 17, down_below_kbps: 0, up_at_kbps: 0, .. })
+}
+
+test "a voice that costs nothing isn't dead air" {
+  var plan = sample.starting_plan
+  plan.costs.voices.media.low.low = 0
+  plan.costs.voices.overhead.low = 0
+  var driver = Driver.new(plan)
+  expect driver.app.rungs()[16].total == 0
+  expect dead_air(driver.press("6")) == ["0 s", "0 s", "0 s", "0 s", "0 s"]
 }
