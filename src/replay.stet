@@ -12,6 +12,7 @@ pub data Tally { changes: Int, seconds_held_down: Int, seconds_cut_off: Int }
 
 // What the ladder alone does with some speeds, and what a call that follows the thresholds does.
 pub type Replay {
+  pub readonly rungs: List<Rung>,
   pub readonly speeds: List<Int>,
   pub readonly plain: Course,
   pub readonly cautious: Course,
@@ -21,14 +22,16 @@ pub type Replay {
   claim @cautious.size == @plain.size and every second, rung in @cautious {
     rung == @plain[second] or is_held_down(rung, @plain[second])
   }
+  claim every rung in @cautious { rung is not some(at) or at < @rungs.size }
 
 pub fn Replay.new(rungs: [Rung], caution: Caution, speeds: [Int]) -> Replay {
-  claim result.speeds == speeds
+  claim result.rungs == rungs and result.speeds == speeds
   claim result.plain.size == speeds.size
   claim every second, speed in speeds { result.plain[second] == first_fit(rungs, speed) }
   claim is_cautious_course(result.cautious, rungs, caution, speeds)
 
   Replay {
+    rungs,
     speeds,
     plain: plain_course(rungs, speeds),
     cautious: cautious_course(rungs, caution, speeds),
@@ -39,7 +42,7 @@ pub fn Replay.tally(self) -> Tally {
   claim result.changes == changes_in(@cautious)
   claim result.seconds_held_down
     == range_list(0, @plain.size).count(second => is_held_down(@cautious[second], @plain[second]))
-  claim result.seconds_cut_off == @cautious.count(rung => rung is none)
+  claim result.seconds_cut_off == @cautious.count(rung => streams_received(@rungs, rung) == 0)
 
   tally_of(@cautious, @plain)
 }
@@ -56,6 +59,13 @@ pub spec fn changes_in(course: [Size?]) -> Int {
 
 pub spec fn is_held_down(cautious: Size?, plain: Size?) -> Bool {
   cautious is some(rung) and plain is some(higher) and higher < rung
+}
+
+// How many streams reach the person, whatever they cost.
+pub spec fn streams_received(rungs: [Rung], rung: Size?) -> Int {
+  at = rung else return 0
+  call = rungs.get(at)?.call else return 0
+  Int(call.voices.count) + call.speaker.count + call.thumbnails.count + call.screen.count
 }
 
 // The ladder alone, which follows every twitch of the connection.

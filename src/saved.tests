@@ -1,6 +1,7 @@
 import ./connections { Conditions, Connection }
 import ./driver { Driver, down, right }
 import ./plan { Caution }
+import ./quality { Level, PerStream, Step, Stream }
 import ./replay { Replay }
 import ./sample
 import ./words
@@ -100,5 +101,34 @@ test "after edits, each meeting's Replay and Thresholds pages show what would be
     cut_off = followed.count(rung => rung is none)
     changes = "{count_changes(plain)} {count_changes(followed)}"
     expect replay_screen.contains("{connection.title} {changes} {held} s {cut_off} s")
+  }
+}
+
+// Each stream is absent or present, free or paid for, and kept or dropped at any point.
+test "the Replay page counts the seconds in which an app that follows the file gets no stream" (
+  is_present: PerStream<Bool>,
+  is_free: PerStream<Bool>,
+  dropped: List<Stream>,
+  peak_kbps: u16,
+) {
+  var plan = sample.starting_plan
+  plan.steps = dropped.map(stream => Step { stream, cut: :keep(0) })
+  plan.conditions.peak_kbps = peak_kbps
+  for stream in Stream.all {
+    plan.meetings[0].counts.of(stream) = if is_present.of(stream) { 1 } else { 0 }
+    if is_free.of(stream) {
+      plan.costs.of(stream).media.high.high = 0
+      plan.costs.of(stream).overhead.high = 0
+    }
+  }
+
+  var driver = Driver.new(plan)
+  lines = driver.press("6").lines().map(line => copy line)
+  in_file = Saved(plan).thresholds[0].rungs
+  live = in_file.filter(entry => Stream.all.any(stream => entry.receives.of(stream).count > 0))
+  for connection in Connection.all {
+    followed = follow(in_file, plan.caution.wait_seconds, connection.speeds(plan.conditions))
+    silent = followed.count(rung => not live.any(entry => entry.rung == rung))
+    expect lines.any(line => line.starts_with(connection.title) and line.ends_with(" {silent} s"))
   }
 }

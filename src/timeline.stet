@@ -1,7 +1,6 @@
 // A chart of a replay, with a column for each second: the capacity that the call uses, the capacity
 // that it doesn't, and a mark at each change of rung.
 import extra/tui { Frame, Style }
-import ./ladder { Rung }
 import ./replay { Course, Replay }
 import ./sheet
 
@@ -9,7 +8,7 @@ const label_width = 11
 const eighths = [" ", "▁", "▂", "▃", "▄", "▅", "▆", "▇", "█"]
 
 // Draws the seconds around `now`. The top of the chart is the replay's fastest speed.
-pub fn draw(edit frame: Frame, replayed: Replay, rungs: [Rung], now: Size) {
+pub fn draw(edit frame: Frame, replayed: Replay, now: Size) {
   height = frame.rows - 2
   width = min(frame.columns - label_width, replayed.speeds.size)
   if height < 1 or width < 1 { return }
@@ -23,7 +22,7 @@ pub fn draw(edit frame: Frame, replayed: Replay, rungs: [Rung], now: Size) {
   first = (now - width / 2).clamp(0, replayed.speeds.size - width)
   for second in first..first + width {
     column = label_width + second - first
-    used = if replayed.cautious[second] is some(rung) { rungs[rung].total } else { 0 }
+    used = if replayed.cautious[second] is some(rung) { replayed.rungs[rung].total } else { 0 }
     if second == now {
       for row in 0..height { frame.put(column, row, "│", Style { color: :cyan }) }
     }

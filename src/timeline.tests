@@ -8,7 +8,7 @@ const replayed =
 
 fn drawn(columns: Int, now: Size) -> List<Text> {
   var frame = Frame.new((columns, 4))
-  draw(edit frame, replayed, two_rungs, now)
+  draw(edit frame, replayed, now)
   frame.text().lines().map(line => copy line.trim_end())
 }
 

@@ -34,7 +34,7 @@ pub fn show(edit app: App) {
 
   selected = replays[app.connection]
   ui.separator()
-  ui.canvas((edit frame) => timeline.draw(edit frame, selected, rungs, app.second))
+  ui.canvas((edit frame) => timeline.draw(edit frame, selected, app.second))
   ui.label(moment(app, selected), style: Style { color: :cyan })
   playback_keys(edit app)
 
