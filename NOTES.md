@@ -8,9 +8,6 @@
 - **May a replay stay below the first rung that fits?** Separate thresholds for stepping down and
   back up only make sense if it may. So it may wait before it climbs, but it never stays on a rung
   that doesn't fit. The changes that the ladder makes with no waiting are counted beside it.
-- **Is a rung with every stream off still a call?** It's taken to be one, since it fits. So adding
-  "Voices off" to the end of the sample shows 0 s cut off on the train, where there were 48, and the call
-  then has to wait before its sound comes back. The alternative is to count that rung as no call.
 - **Is a step useless if it only pays off lower down?** It's called useless when its own rung saves
   nothing. If the sample's Speaker costs 1,500 at both 720p and 360p at 30 fps, step 4 is useless, yet
   removing it takes "Speaker to 15 fps" from 506 to 1,106. The alternative is to mark only a step whose
@@ -34,6 +31,7 @@
 5. The thresholds that I save are the ones that were replayed, for the ladder that's saved with them.
 6. What I saved comes back as I left it, and a file that the program didn't understand, or that
    something else has changed, is never overwritten without asking.
+7. Dead air is exactly the seconds in which the person receives nothing.
 
 ## Other rules
 - There are four kinds of stream, each with three levels of detail and three rates. Their names, such
@@ -47,6 +45,9 @@
 - `up_at_kbps` is the total plus the margin, rounded up. The lowest rung has no margin and no wait.
 - In a replay, a jump of several rungs is one change, and so is being cut off or coming back. A second is
   held down if the plain ladder would have been on a higher rung.
+- Dead air is counted with the thresholds. It's a second with no call, or on a rung where every stream is
+  off or absent from the meeting. A stream that costs nothing is still received.
+- A rung with every stream off still fits, so it has thresholds, and a call on it waits before it climbs.
 - The made-up speeds depend only on the peak speed and the seed, so ladders can be compared on them.
 - Numbers are whole. A cost or the peak speed is at most 4,294,967,295 kbit/s, a count 65,535, and the
   margin and the wait 255. A comma may only separate thousands.

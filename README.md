@@ -22,7 +22,7 @@ A page's number or Tab goes to it. `u` undoes a change, `s` saves and `q` quits.
 | 3 Meetings | How many of each stream one person receives | Arrows, Enter to change one, `a` copies, `r` renames, `x` removes |
 | 4 Speeds | What's received at every speed, and the capacity that's left unused | ↑↓ speed, ←→ meeting |
 | 5 Call | A moving sketch of the call at one speed, and its bill | ↑↓ speed, ←→ meeting, Enter to type a speed |
-| 6 Replay | The quality changes on five made-up connections, with the thresholds and without | ↑↓ connection, ←→ meeting, Space plays, `,` and `.` step, `m` margin, `w` wait, `p` peak speed, `n` new seed |
+| 6 Replay | The quality changes on five made-up connections, with the thresholds and without, and the dead air, which is time with nothing received | ↑↓ connection, ←→ meeting, Space plays, `,` and `.` step, `m` margin, `w` wait, `p` peak speed, `n` new seed |
 | 7 Thresholds | The speeds that will be saved | ←→ meeting, `m` margin, `w` wait |
 
 ## The saved file
@@ -63,7 +63,8 @@ For any ladder, costs, meeting, margin, wait and speeds:
 - It climbs only with its margin and its wait, except when it comes back to the lowest rung, and it's
   never left below a rung that it has earned. So a rung that didn't fit isn't back within the wait,
   unless it's the lowest. With no margin and no wait, it does what the plain ladder does.
-- The counts of changes, with the thresholds and without, and of seconds held down and cut off are exact.
+- The counts of changes, with the thresholds and without, and of seconds held down are exact.
+- Dead air is exactly the seconds, with the thresholds, in which no stream is received, whatever it costs.
 
 **The file**
 - It has the plan, and those thresholds for every meeting. Each rung `receives` what the ladder gives

@@ -1,6 +1,7 @@
 // Runs a call through a list of speeds, one for each second, and counts what happens to it.
 import ./ladder { Rung, first_fit, is_stop }
 import ./plan { Caution, Percent }
+import ./quality { Stream }
 import ./thresholds {
   Threshold, are_thresholds_of, is_next_position, next_position, thresholds_for,
 }
@@ -8,7 +9,7 @@ import ./thresholds {
 // The rung for each second, or none while there's no call.
 pub type Course = List<Size?>
 
-pub data Tally { changes: Int, seconds_held_down: Int, seconds_cut_off: Int }
+pub data Tally { changes: Int, seconds_held_down: Int, seconds_of_dead_air: Int }
 
 // What the ladder alone does with some speeds, and what a call that follows the thresholds does.
 pub type Replay {
@@ -42,15 +43,15 @@ pub fn Replay.tally(self) -> Tally {
   claim result.changes == changes_in(@cautious)
   claim result.seconds_held_down
     == range_list(0, @plain.size).count(second => is_held_down(@cautious[second], @plain[second]))
-  claim result.seconds_cut_off == @cautious.count(rung => streams_received(@rungs, rung) == 0)
+  claim result.seconds_of_dead_air == @cautious.count(rung => streams_received(@rungs, rung) == 0)
 
-  tally_of(@cautious, @plain)
+  tally_of(@rungs, @cautious, @plain)
 }
 
 pub fn Replay.plain_tally(self) -> Tally {
   claim result.changes == changes_in(@plain)
 
-  tally_of(@plain, @plain)
+  tally_of(@rungs, @plain, @plain)
 }
 
 pub spec fn changes_in(course: [Size?]) -> Int {
@@ -218,17 +219,23 @@ spec fn is_livable(chosen: Size?, rungs: [Rung], speed: Int) -> Bool {
 
 // A jump of several rungs is one change. So is being cut off, and so is coming back. A second is
 // held down if the plain ladder would have been on a higher rung.
-fn tally_of(course: [Size?], plain: [Size?]) -> Tally {
+fn tally_of(rungs: [Rung], course: [Size?], plain: [Size?]) -> Tally {
   require course.size == plain.size
 
-  var counted = Tally { changes: 0, seconds_held_down: 0, seconds_cut_off: 0 }
+  var counted = Tally { changes: 0, seconds_held_down: 0, seconds_of_dead_air: 0 }
   for second, rung in course {
     if second > 0 and rung != course[second - 1] { counted.changes += 1 }
     if rung != plain[second] { counted.seconds_held_down += 1 }
-    if rung is none { counted.seconds_cut_off += 1 }
+    if is_dead_air(rungs, rung) { counted.seconds_of_dead_air += 1 }
   }
 
   counted
+}
+
+// A total of 0 doesn't mean silence, since a stream can cost nothing.
+fn is_dead_air(rungs: [Rung], rung: Size?) -> Bool {
+  at = rung else return true
+  Stream.all.all(stream => rungs[at].call.of(stream).count == 0)
 }
 
 // The rules for a move leave no choice.

@@ -26,15 +26,18 @@ test "a call that was cut off comes back at the bottom, without waiting" {
   expect course_of(50, 2, [99, 100, 0, 2000, 2000, 2000]) == [none, 2, none, 2, 2, 0]
 }
 
-test "changes, seconds held down and seconds cut off are counted" {
-  expect tally_of([0, 2, 2, none, none, 2, 0], [0, 2, 1, none, none, 0, 0])
-    == Tally { changes: 4, seconds_held_down: 2, seconds_cut_off: 2 }
-  expect tally_of([], []) == Tally { changes: 0, seconds_held_down: 0, seconds_cut_off: 0 }
+test "changes, seconds held down and dead air are counted" {
+  expect tally_of(three_rungs, [0, 2, 2, none, none, 2, 0], [0, 2, 1, none, none, 0, 0])
+    == Tally { changes: 4, seconds_held_down: 2, seconds_of_dead_air: 2 }
+  expect tally_of(three_rungs, [], [])
+    == Tally { changes: 0, seconds_held_down: 0, seconds_of_dead_air: 0 }
 }
 
-test "there's one change between each stretch on a rung and the next" (course: List<Size?>) {
+test "there's one change between each stretch on a rung and the next" (drawn: List<u8?>) {
+  rungs = rungs_costing(List.filled(256, Total(1)))
+  course: Course = drawn.map(rung => rung.map(at => Size(at)))
   stretches = course.chunks_by(rung => rung)
-  expect tally_of(course, course).changes == max(stretches.size - 1, 0)
+  expect tally_of(rungs, course, course).changes == max(stretches.size - 1, 0)
 }
 
 test "with no margin and no wait, a replay is the plain ladder" (

@@ -98,9 +98,9 @@ test "after edits, each meeting's Replay and Thresholds pages show what would be
     plain = speeds.map(speed => in_file.first_where(entry => entry.down_below_kbps <= speed)?.rung)
     followed = follow(in_file, 7, speeds)
     held = List.filled_by(speeds.size, at => followed[at] != plain[at]).count(is_held => is_held)
-    cut_off = followed.count(rung => rung is none)
+    dead_air = followed.count(rung => rung is none)  // Each of these rungs has a voice.
     changes = "{count_changes(plain)} {count_changes(followed)}"
-    expect replay_screen.contains("{connection.title} {changes} {held} s {cut_off} s")
+    expect replay_screen.contains("{connection.title} {changes} {held} s {dead_air} s")
   }
 }
 

@@ -18,7 +18,7 @@ const headings = [
   Heading { title: " Changes: plain" },
   Heading { title: " with thresholds" },
   Heading { title: " Held down" },
-  Heading { title: " Cut off" },
+  Heading { title: " Dead air" },
 ]
 
 pub fn show(edit app: App) {
@@ -31,6 +31,10 @@ pub fn show(edit app: App) {
     Connection.all.map(connection => Replay(rungs, app.plan.caution, connection.speeds(conditions)))
   rows = Connection.all.map(connection => row(connection, replays[Int(connection)]))
   app.connection = sheet.show(headings, rows, app.connection, height: :fixed(rows.size + 1))
+  ui.label(
+    "Dead air is time with nothing received: no call, or every stream off.",
+    style: sheet.muted,
+  )
 
   selected = replays[app.connection]
   ui.separator()
@@ -72,6 +76,6 @@ fn row(connection: Connection, replayed: Replay) -> List<Run> {
     Run { text: "{replayed.plain_tally().changes}" },
     Run { text: "{counted.changes}", style: Style { bold: true } },
     Run { text: "{counted.seconds_held_down} s" },
-    Run { text: "{counted.seconds_cut_off} s" },
+    Run { text: "{counted.seconds_of_dead_air} s" },
   ]
 }

@@ -17,7 +17,7 @@ test "the sample's thresholds make fewer changes than its plain ladder on a crow
   )
 }
 
-test "a connection that's too slow for any rung is cut off throughout, with no changes" {
+test "a connection that's too slow for any rung is dead air throughout, with no changes" {
   expect screen_after("6p15\r").contains("Home Wi-Fi 0 0 0 s 300 s")
 }
 
