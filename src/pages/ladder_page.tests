@@ -38,6 +38,41 @@ test "a step that comes too late is told from one that lowers quality for nothin
   expect screen.contains("One-to-one: this step lowers quality and saves nothing.")
 }
 
+// The numbers of the steps that are marked useless.
+fn marked_useless(screen: Str) -> List<Int> {
+  screen.lines()
+    .filter(line => line.contains(" useless "))
+    .filter_map(line => { line.cut(' ').0.to_int() })
+}
+
+test "a step that only pays off lower down isn't useless, until that rung is gone" {
+  var plan = sample.starting_plan
+  plan.costs.speaker.media.medium.high = 1500
+  var driver = Driver.new(plan)
+  screen = driver.press(down.repeat(4))
+  expect marked_useless(screen) == [5]
+  expect screen.contains("4 Speaker to 360p = 1,636 = 2,162 = 2,566 = 3,506")
+  expect screen.contains("Lower down, it saves 600 kbit/s at rung 8.")
+  expect driver.press(down.repeat(4)).contains("8 Speaker to 15 fps 506 ")
+  expect marked_useless(driver.press("x")) == [4, 5]
+}
+
+test "a step that costs more can pay off lower down, in the meetings that have its stream" {
+  var plan = sample.starting_plan
+  plan.costs.screen.media.high.medium = 1900
+  var driver = Driver.new(plan)
+  var screens = [driver.press(down.repeat(3))] + List.filled_by(3, _ => driver.press(right))
+  for screen in screens {
+    expect marked_useless(screen) == [5]
+    expect screen.contains("3 Screen to 5 fps = 1,636 = 2,162 ▲ 3,566 ▲ 4,506")
+  }
+
+  expect screens[2].contains("Lecture: this step lowers quality and costs 70 kbit/s more.")
+  expect screens[2].contains("Lower down, it saves 530 kbit/s at rung 9.")
+  expect screens[0].contains("One-to-one: this step does nothing")
+  expect not screens[0].contains("at rung")
+}
+
 test "the table scrolls sideways to the selected meeting" {
   var plan = sample.starting_plan
   for number in 1..=20 {
