@@ -170,14 +170,47 @@ pub proof fn reasons_are_true(plan: Plan, meeting: Meeting, at: Size) {
   }
 }
 
-// Returns, for each step, whether it saves nothing in any of the meetings that have these rungs.
-pub fn useless_steps(step_count: Size, ladders: [List<Rung>]) -> List<Bool> {
-  require every rungs in ladders { rungs.size == step_count + 1 }
-
-  claim result.size == step_count
-  claim every at in 0..step_count {
-    result[at] == not any rungs in ladders { rungs[at + 1].total < rungs[at].total }
+// Returns, for each step, whether it saves nothing in any meeting.
+pub fn useless_steps(plan: Plan) -> List<Bool> {
+  claim result.size == plan.steps.size
+  claim every at in 0..plan.steps.size {
+    result[at] == every meeting in plan.meetings {
+      rungs = rungs_for(plan, meeting)
+      shorter = rungs_for(without_step(plan, at), meeting)
+      rungs[at + 1].total >= rungs[at].total
+        and every lower in at + 2..rungs.size { shorter[lower - 1].total <= rungs[lower].total }
+    }
   }
 
-  List.filled_by(step_count, at => ladders.all(rungs => rungs[at + 1].total >= rungs[at].total))
+  ladders = plan.meetings.map(meeting => rungs_for(plan, meeting))
+  List.filled_by(
+    plan.steps.size,
+    at => ladders.all(rungs => rungs[at + 1].total >= rungs[at].total),
+  )
+}
+
+// The plan once that step has been removed. Each rung below it has moved up by one.
+spec fn without_step(plan: Plan, at: Int) -> Plan {
+  if not 0 <= at < plan.steps.size { return plan }
+  Plan { ..plan, steps: plan.steps[..at] + plan.steps[at + 1..] }
+}
+
+// An engineer who removes a step that's marked useless makes no rung dearer, above it or below.
+pub proof fn removing_a_useless_step_is_safe(plan: Plan, meeting: Meeting, at: Size, rung: Size) {
+  require plan.meetings.has(meeting) and at < plan.steps.size and rung < plan.steps.size
+
+  spec was = if rung <= at { rung } else { rung + 1 }
+  claim if useless_steps(plan)[at] {
+    rungs_for(without_step(plan, at), meeting)[rung].total <= rungs_for(plan, meeting)[was].total
+  }
+
+  if rung <= at { higher_rungs_stay(plan, meeting, at, rung) }
+}
+
+proof fn higher_rungs_stay(plan: Plan, meeting: Meeting, at: Size, rung: Size) {
+  require rung <= at < plan.steps.size
+
+  claim rungs_for(without_step(plan, at), meeting)[rung] == rungs_for(plan, meeting)[rung]
+
+  if rung > 0 { higher_rungs_stay(plan, meeting, at, rung - 1) }
 }

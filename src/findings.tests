@@ -44,7 +44,15 @@ test "a step can lower quality and save nothing, or cost more" {
   expect effects(plan, 0)[3] == :costs_more(7)
 }
 
+// The speaker is in every meeting, and thumbnails are in two.
 test "a step is useless only if it saves nothing in every meeting" {
-  ladders = [rungs_costing([9, 9, 9, 5, 6]), rungs_costing([9, 8, 8, 9, 9])]
-  expect useless_steps(4, ladders) == [false, true, false, true]
+  var plan = sample.starting_plan
+  plan.steps = [
+    Step { stream: :thumbnails, cut: :rate(:low) },
+    Step { stream: :thumbnails, cut: :rate(:medium) },
+    Step { stream: :speaker, cut: :rate(:low) },
+    Step { stream: :speaker, cut: :detail(:low) },
+  ]
+  plan.costs.speaker.media.low.low = 651
+  expect useless_steps(plan) == [false, true, false, true]
 }

@@ -37,7 +37,7 @@ pub fn show(edit app: App) {
 
 fn rows(plan: Plan) -> List<List<Run>> {
   ladders = plan.meetings.map(meeting => rungs_for(plan, meeting))
-  is_useless = useless_steps(plan.steps.size, ladders)
+  is_useless = useless_steps(plan)
   List.filled_by(plan.steps.size + 1, rung => {
     verdict = if rung > 0 and is_useless[rung - 1] { "useless" } else { "" }
     labels: List<Run> = [

@@ -1,5 +1,7 @@
+import random
 import ../driver { Driver, down, end, escape, left, right, screen_after }
 import ../plan { Meeting }
+import ../quality { Cut, Level, Step, Stream }
 import ../sample
 
 test "each rung has its total in every meeting, and a step that saves nothing is marked" {
@@ -71,6 +73,64 @@ test "a step that costs more can pay off lower down, in the meetings that have i
   expect screens[2].contains("Lower down, it saves 530 kbit/s at rung 9.")
   expect screens[0].contains("One-to-one: this step does nothing")
   expect not screens[0].contains("at rung")
+}
+
+const cuts: List<Cut> = [
+  :detail(:medium),
+  :detail(:low),
+  :rate(:medium),
+  :rate(:low),
+  :keep(1),
+  :keep(0),
+]
+
+// Five steps on two streams, one of which only some of the meetings have. There are few prices, so
+// that rungs often tie or cost more.
+fn drawn_plan(edit rng: random.Rng) -> Plan {
+  var plan = sample.starting_plan
+  streams: [Stream; 2] = [:speaker, :thumbnails]
+  plan.steps =
+    List.filled_by(5, _ => Step { stream: streams[rng.below(2)], cut: cuts[rng.below(cuts.size)] })
+  for stream in streams {
+    edit costs = plan.costs.of(stream)
+    for rate in Level.all {
+      costs.overhead.at(rate) = 0
+      for detail in Level.all { costs.media.at(detail).at(rate) = u32(rng.below(3)) }
+    }
+  }
+
+  plan
+}
+
+// The proofs stop before the page, so this removes a step by its key, and sees which totals rise.
+test "what's said of a step is what happens when it's removed" {
+  var rng = random.new(each(0..400))
+  plan = drawn_plan(edit rng)
+  step = 1 + rng.below(plan.steps.size)
+  selected = rng.below(plan.meetings.size)
+  var driver = Driver.new(plan)
+  (driver.app.rung, driver.app.meeting) = (step, selected)
+  screen = driver.press("")
+  _ = driver.press("x")
+
+  var is_needed = false
+  for at, meeting in plan.meetings {
+    was = rungs_for(plan, meeting).map(rung => rung.total)
+    now = rungs_for(driver.app.plan, meeting).map(rung => rung.total)
+    saves = was[step] < was[step - 1]
+    rises =
+      List.filled_by(was.size, rung => if rung > step { now[rung - 1] - was[rung] } else { 0 })
+    is_needed = is_needed or saves or rises.any(rise => rise > 0)
+
+    if at != selected { continue }
+    if not saves and rises.find_where(rise => rise > 0) is some(rung) {
+      expect screen.contains("it saves {rises[rung]} kbit/s at rung {rung}.")
+    } else {
+      expect not screen.contains("at rung")
+    }
+  }
+
+  expect marked_useless(screen).has(step) != is_needed
 }
 
 test "the table scrolls sideways to the selected meeting" {
