@@ -8,10 +8,6 @@
 - **May a replay stay below the first rung that fits?** Separate thresholds for stepping down and
   back up only make sense if it may. So it may wait before it climbs, but it never stays on a rung
   that doesn't fit. The changes that the ladder makes with no waiting are counted beside it.
-- **Is a step useless if it only pays off lower down?** It's called useless when its own rung saves
-  nothing. If the sample's Speaker costs 1,500 at both 720p and 360p at 30 fps, step 4 is useless, yet
-  removing it takes "Speaker to 15 fps" from 506 to 1,106. The alternative is to mark only a step whose
-  removal raises no total.
 - **Should `q` ask when the file is known not to match the screen?** It asks only about edits. It doesn't
   if the file opened with out-of-date thresholds, which an app would go on using, or if something else
   replaced the file and you declined to overwrite it. The alternative is to show both as unsaved.
@@ -32,6 +28,7 @@
 6. What I saved comes back as I left it, and a file that the program didn't understand, or that
    something else has changed, is never overwritten without asking.
 7. Dead air is exactly the seconds in which the person receives nothing.
+8. Removing a step that's marked useless never raises any other rung's total, in any meeting.
 
 ## Other rules
 - There are four kinds of stream, each with three levels of detail and three rates. Their names, such
@@ -40,6 +37,11 @@
 - A total that equals the speed fits.
 - A lower quality may be given a higher cost. The ladder then never stops at a rung that costs at least
   as much as one above it, and that rung has no thresholds.
+- A step is useless exactly when, in every meeting, its own rung costs no less than the one above, and
+  removing that step alone would raise no lower rung's total. So of two useless steps, one can become
+  needed once the other is removed, and it then loses its mark.
+- If the selected step saves nothing on its own rung in the selected meeting, but pays off lower down
+  there, its explanation gives the first rung that would rise without it, and by how much.
 - Waste is the speed less the total, below full quality. What's left at full quality is spare, and with
   no call nothing counts as waste.
 - `up_at_kbps` is the total plus the margin, rounded up. The lowest rung has no margin and no wait.

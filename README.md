@@ -17,7 +17,7 @@ A page's number or Tab goes to it. `u` undoes a change, `s` saves and `q` quits.
 
 | Page | What it shows | Keys |
 |-|-|-|
-| 1 Ladder | Each rung's total in each meeting. `=` marks a step that saves nothing there, `▲` one that costs more, and `useless` one that saves nothing in any meeting | ↑↓ rung, ←→ meeting, Shift-K and Shift-J move a step, `a` adds one, `x` removes it |
+| 1 Ladder | Each rung's total in each meeting. `=` marks a step that saves nothing on its own rung there, `▲` one that costs more, and `useless` one that saves nothing in any meeting, even lower down | ↑↓ rung, ←→ meeting, Shift-K and Shift-J move a step, `a` adds one, `x` removes it |
 | 2 Costs | Each stream's cost at each quality, and its overhead | Arrows, Enter to change one |
 | 3 Meetings | How many of each stream one person receives | Arrows, Enter to change one, `a` copies, `r` renames, `x` removes |
 | 4 Speeds | What's received at every speed, and the capacity that's left unused | ↑↓ speed, ←→ meeting |
@@ -50,8 +50,11 @@ For any ladder, costs, meeting, margin, wait and speeds:
   for a meeting, is wasted at some speed, and no speed there wastes more. The speed that anything better
   needs is the slowest that gets more.
 - A step's saving or extra cost is the difference of its two totals, and the reason that's given for
-  saving nothing is true. It's called useless exactly when its rung costs no less than the one above, in
-  every meeting. Removing it can still change the rungs below.
+  saving nothing is true.
+- A step is called useless exactly when, in every meeting, its rung costs no less than the one above, and
+  removing it alone would raise no lower rung's total. So removing it raises no other rung's total.
+- The rung where a step is said to pay off is the first whose total would rise without it, and the
+  saving is that rise.
 
 **Thresholds and replays**
 - Each rung that the ladder ever stops at has thresholds, highest first, and no other rung has. They are

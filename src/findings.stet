@@ -1,9 +1,9 @@
 // What a ladder does well and badly in one meeting: the speeds that each rung serves, the capacity
 // that it leaves unused, and what each step accomplishes.
-import ./costs { Total }
+import ./costs { Total, exact_total, total }
 import ./ladder { Rung, first_fit, is_stop, rungs_for }
 import ./plan { Meeting, Plan }
-import ./quality { Step, is_within }
+import ./quality { Call, Step, is_within }
 
 // The speeds at which the ladder stops at one rung: from its total up to, but not including,
 // `ceiling`. Full quality has no ceiling.
@@ -170,29 +170,113 @@ pub proof fn reasons_are_true(plan: Plan, meeting: Meeting, at: Size) {
   }
 }
 
-// Returns, for each step, whether it saves nothing in any meeting.
+// This rung's total would be `kbps` higher without some step.
+pub data Saving { rung: Size, kbps: Total }
+
+// Returns the first rung where step `at` saves something. That's its own, or else a lower one whose
+// total would rise if the step were removed.
+pub fn first_saving(plan: Plan, rungs: [Rung], at: Size) -> Saving? {
+  proved require is_ladder_of(rungs, plan) and at < plan.steps.size
+
+  claim (result is none) == never_saves(plan, rungs, at)
+  claim every rung in at + 1..(result?.rung else rungs.size) {
+    saved_at(plan, rungs, at, rung) <= 0
+  }
+
+  claim if result is some(found) {
+    at < found.rung < rungs.size and 0 < found.kbps == saved_at(plan, rungs, at, found.rung)
+  }
+
+  var without = rungs[at].call
+  for rung in at + 1..rungs.size {
+    invariant without == call_without(plan, rungs[at].call, at, rung - 1)
+    invariant every done in at + 1..rung { saved_at(plan, rungs, at, done) <= 0 }
+
+    if rung > at + 1 { without = plan.steps[rung - 1].applied_to(without) }
+
+    // From here down the step makes no difference. Stopping keeps a long ladder quick to draw.
+    if without == rungs[rung].call {
+      proof no_difference_lasts(plan, rungs, at, rung)
+      return none
+    }
+
+    kbps = total(plan.costs, without) - rungs[rung].total
+    if kbps > 0 { return Saving { rung, kbps } }
+  }
+
+  none
+}
+
+// Each rung follows from the one above it, and has its call's total.
+pub spec fn is_ladder_of(rungs: [Rung], plan: Plan) -> Bool {
+  rungs.size == plan.steps.size + 1
+    and (every at, step in plan.steps { rungs[at + 1].call == step.applied_to(rungs[at].call) })
+    and every rung in rungs { rung.total == exact_total(plan.costs, rung.call) }
+}
+
+// How much higher a rung's total would be without step `at`. Its own rung would be the one above.
+pub spec fn saved_at(plan: Plan, rungs: [Rung], at: Int, rung: Int) -> Int {
+  if not 0 <= at < rung < rungs.size { return 0 }
+  exact_total(plan.costs, call_without(plan, rungs[at].call, at, rung)) - rungs[rung].total
+}
+
+// The call at a rung if step `at` is skipped, given the call `above` that step.
+spec fn call_without(plan: Plan, above: Call, at: Int, rung: Int) -> Call {
+  decreases rung - at
+
+  if rung <= at + 1 { return above }
+  step = plan.steps.get(rung - 1) else return above
+  step.applied_to(call_without(plan, above, at, rung - 1))
+}
+
+proof fn no_difference_lasts(plan: Plan, rungs: [Rung], at: Size, from: Size) {
+  require is_ladder_of(rungs, plan) and at < from < rungs.size
+  require call_without(plan, rungs[at].call, at, from) == rungs[from].call
+  decreases rungs.size - from
+
+  claim every rung in from..rungs.size { saved_at(plan, rungs, at, rung) == 0 }
+
+  if from + 1 < rungs.size { no_difference_lasts(plan, rungs, at, from + 1) }
+}
+
+// Returns, for each step, whether it saves nothing in any meeting, on its own rung or lower down.
 pub fn useless_steps(plan: Plan) -> List<Bool> {
   claim result.size == plan.steps.size
   claim every at in 0..plan.steps.size {
-    result[at] == every meeting in plan.meetings {
-      rungs = rungs_for(plan, meeting)
-      shorter = rungs_for(without_step(plan, at), meeting)
-      rungs[at + 1].total >= rungs[at].total
-        and every lower in at + 2..rungs.size { shorter[lower - 1].total <= rungs[lower].total }
-    }
+    result[at] == every meeting in plan.meetings { never_saves(plan, rungs_for(plan, meeting), at) }
   }
 
   ladders = plan.meetings.map(meeting => rungs_for(plan, meeting))
-  List.filled_by(
-    plan.steps.size,
-    at => ladders.all(rungs => rungs[at + 1].total >= rungs[at].total),
-  )
+  List.filled_by(plan.steps.size, at => ladders.all(rungs => first_saving(plan, rungs, at) is none))
+}
+
+// The step's own rung costs no less than the one above, and no lower one would rise without it.
+pub spec fn never_saves(plan: Plan, rungs: [Rung], at: Int) -> Bool {
+  0 <= at < rungs.size - 1
+    and rungs[at + 1].total >= rungs[at].total
+    and every lower in at + 2..rungs.size { saved_at(plan, rungs, at, lower) <= 0 }
 }
 
 // The plan once that step has been removed. Each rung below it has moved up by one.
 spec fn without_step(plan: Plan, at: Int) -> Plan {
   if not 0 <= at < plan.steps.size { return plan }
   Plan { ..plan, steps: plan.steps[..at] + plan.steps[at + 1..] }
+}
+
+// What `saved_at` says is what happens when the step is really removed.
+pub proof fn removal_is_as_foreseen(plan: Plan, meeting: Meeting, at: Size, rung: Size) {
+  require at < plan.steps.size and rung < plan.steps.size
+
+  spec rungs = rungs_for(plan, meeting)
+  spec now = rungs_for(without_step(plan, at), meeting)[rung]
+  claim if rung <= at {
+    now == rungs[rung]
+  } else {
+    now.call == call_without(plan, rungs[at].call, at, rung + 1)
+      and now.total == rungs[rung + 1].total + saved_at(plan, rungs, at, rung + 1)
+  }
+
+  if rung > 0 { removal_is_as_foreseen(plan, meeting, at, rung - 1) }
 }
 
 // An engineer who removes a step that's marked useless makes no rung dearer, above it or below.
@@ -204,13 +288,5 @@ pub proof fn removing_a_useless_step_is_safe(plan: Plan, meeting: Meeting, at: S
     rungs_for(without_step(plan, at), meeting)[rung].total <= rungs_for(plan, meeting)[was].total
   }
 
-  if rung <= at { higher_rungs_stay(plan, meeting, at, rung) }
-}
-
-proof fn higher_rungs_stay(plan: Plan, meeting: Meeting, at: Size, rung: Size) {
-  require rung <= at < plan.steps.size
-
-  claim rungs_for(without_step(plan, at), meeting)[rung] == rungs_for(plan, meeting)[rung]
-
-  if rung > 0 { higher_rungs_stay(plan, meeting, at, rung - 1) }
+  removal_is_as_foreseen(plan, meeting, at, rung)
 }

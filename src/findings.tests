@@ -56,3 +56,13 @@ test "a step is useless only if it saves nothing in every meeting" {
   plan.costs.speaker.media.low.low = 651
   expect useless_steps(plan) == [false, true, false, true]
 }
+
+test "of two steps that cover for each other, either is useless until the other is removed" {
+  smaller = Step { stream: :speaker, cut: :detail(:medium) }
+  var plan = sample.starting_plan
+  plan.steps = [smaller, smaller, Step { stream: :speaker, cut: :rate(:medium) }]
+  plan.costs.speaker.media.medium.high = 1500
+  expect useless_steps(plan) == [true, true, false]
+  _ = plan.steps.remove(0)
+  expect useless_steps(plan) == [false, false]
+}

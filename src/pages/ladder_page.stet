@@ -2,7 +2,7 @@
 import extra/term_ui as ui
 import extra/tui { Run, Style }
 import ../app { App }
-import ../findings { Band, Effect, bands_of, effect_of, useless_steps }
+import ../findings { Band, Effect, bands_of, effect_of, first_saving, useless_steps }
 import ../ladder { Rung, rungs_for }
 import ../plan { Plan }
 import ../sheet { Heading, Scrolling }
@@ -69,7 +69,16 @@ fn explain_rung(app: App, meeting_name: Str) {
     effect_words(effect_of(app.plan.steps[app.rung - 1], rungs[app.rung - 1], rungs[app.rung]))
   }
 
-  ui.label("{meeting_name}: {effect}.", style: Style { bold: true })
+  ui.text("{meeting_name}: {effect}.", style: Style { bold: true })
+  if app.rung > 0
+      and first_saving(app.plan, rungs, app.rung - 1) is some(saving)
+      and saving.rung > app.rung {
+    ui.label(
+      "Lower down, it saves {words.speed(saving.kbps)} at rung {saving.rung}.",
+      style: Style { bold: true },
+    )
+  }
+
   ui.label(band_words(bands_of(rungs).first_where(band => band.rung == app.rung)))
 }
 

@@ -36,7 +36,7 @@ test "a step that comes too late is told from one that lowers quality for nothin
   plan.costs.speaker.media.medium.high = 1500
   var driver = Driver.new(plan)
   screen = driver.press(down.repeat(4))
-  expect screen.contains("4 Speaker to 360p useless = 1,636")
+  expect screen.contains("4 Speaker to 360p = 1,636")
   expect screen.contains("One-to-one: this step lowers quality and saves nothing.")
 }
 
@@ -73,6 +73,22 @@ test "a step that costs more can pay off lower down, in the meetings that have i
   expect screens[2].contains("Lower down, it saves 530 kbit/s at rung 9.")
   expect screens[0].contains("One-to-one: this step does nothing")
   expect not screens[0].contains("at rung")
+}
+
+test "the longest explanation can be read in 80 by 24, with its step still in view" {
+  var plan = sample.starting_plan
+  plan.steps = List.filled(20, plan.steps[0]) + plan.steps
+  plan.meetings[0].name = "Customer webinar, 10 people"
+  plan.meetings[1].name = "Customer webinar, 50 people"
+  plan.meetings[0].counts.speaker = 65535
+  plan.costs.speaker.media.medium.high = 4_294_967_295
+  plan.costs.speaker.media.high.medium = 4_294_967_295
+  var driver = Driver.new(plan)
+  screen = driver.press(down.repeat(24)).replace("\n", " ")
+  expect screen.contains("24 Speaker to 360p ▲ 281,470,686,920,681")
+  expect screen.contains("lowers quality and costs 281,470,583,375,325 kbit/s more.")
+  expect screen.contains("it saves 281,470,655,463,825 kbit/s at rung 28.")
+  expect screen.contains("The ladder never stops here, since a higher rung costs no more.")
 }
 
 const cuts: List<Cut> = [
