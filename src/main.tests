@@ -193,6 +193,58 @@ test "thresholds that don't match their plan are pointed out" with scenarios {
   })
 }
 
+test "out-of-date thresholds are unsaved until a save, whatever is undone" with scenarios {
+  scenarios.run(main, autostart: false, () => {
+    var by_hand = Saved(sample.starting_plan)
+    by_hand.plan.costs.speaker.media.high.high = 2500
+    write_file("plan.json", by_hand.to_json())
+    first = start()
+    press(first, "", "don't match")
+    press(first, down, "unsaved")
+    press(first, "J", "1 Thumbnails to 7 fps")
+    press(first, "u", "1 Thumbnails to 180p")
+    press(first, "", "unsaved")
+    press(first, each("q", "\x03"), "Save your changes?")
+    first.type_text("s")
+    expect first.wait_for_exit(5s) == 0 and read_file("plan.json") == Saved(by_hand.plan).to_json()
+
+    second = start()
+    expect not screen(second).contains("don't match") and not screen(second).contains("unsaved")
+    second.type_text("q")
+    expect second.wait_for_exit(5s) == 0
+  })
+}
+
+test "a plan is unsaved once something else is found to have replaced its file" with scenarios {
+  scenarios.run(main, autostart: false, () => {
+    program = start()
+    press(program, "s", "Saved")
+    write_file("plan.json", "shopping list")
+    press(program, "s", "Replace it?")
+    press(program, escape, "unsaved")
+    press(program, each("q", "\x03"), "Save your changes?")
+    program.type_text("d")
+    expect program.wait_for_exit(5s) == 0 and read_file("plan.json") == "shopping list"
+  })
+}
+
+test "Ctrl-C asks too, while the question about replacing the file is open" with scenarios {
+  scenarios.run(main, autostart: false, () => {
+    program = start()
+    write_file("plan.json", "shopping list")
+    press(program, "s", "Replace it?")
+    press(program, "\x03", "Save your changes?")
+  })
+}
+
+test "a new file's untouched sample quits at once, and writes nothing" with scenarios {
+  scenarios.run(main, autostart: false, () => {
+    program = start()
+    program.type_text("q")
+    expect program.wait_for_exit(5s) == 0 and read_file("plan.json") is none
+  })
+}
+
 test "the terminal is put back however the program ends" with scenarios {
   scenarios.run(main, autostart: false, () => {
     program = start()
