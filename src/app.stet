@@ -54,6 +54,8 @@ pub fn App.new(plan: Plan, notice: Str = "") -> App { App { plan, kept_plan: pla
 pub fn App.has_unsaved_changes(self) -> Bool { @plan != @kept_plan }
 
 pub fn App.ask_to_quit(edit self) {
+  claim if old @has_unsaved_changes() { @dialog == :unsaved and @is_done == old @is_done } else { @is_done }
+
   if @has_unsaved_changes() { @dialog = :unsaved } else { @is_done = true }
 }
 

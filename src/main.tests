@@ -82,10 +82,27 @@ fn file_with(margin: Margin) -> Text {
   Saved(plan).to_json()
 }
 
+type FirstFile = missing | as_saved | on_one_line | out_of_date | without_thresholds
+
+// Each of these has the sample's plan.
+fn contents_of(first: FirstFile) -> Text? {
+  match first {
+    :missing => none
+    :as_saved => file_with(15)
+    :on_one_line => file_with(15).replace("\n", "")
+    :out_of_date => file_with(16).replace(`"margin_percent": 16`, `"margin_percent": 15`)
+    :without_thresholds => Saved { plan: sample.starting_plan }.to_json()
+  }
+}
+
 // Takes the actions in the program and in a plain model of it, and compares them after each one.
-fn expect_model_to_match(actions: [Action]) {
+// Then it quits.
+fn expect_model_to_match(first: FirstFile, actions: [Action]) {
+  var on_disk = contents_of(first), seen = on_disk
+  if on_disk is some(contents) { write_file("plan.json", contents) }
   program = start()
-  var margins: List<Margin> = [15], kept: Margin = 15, on_disk: Text? = none, seen: Text? = none
+  var margins: List<Margin> = [15], kept: Margin = 15
+  var is_known_to_differ = first is :out_of_date | :without_thresholds
   for action in actions {
     margin = margins[margins.size - 1]
     match action {
@@ -103,6 +120,7 @@ fn expect_model_to_match(actions: [Action]) {
           if agrees { press(program, "y", "Saved") } else { press(program, escape, "q quit") }
         }
 
+        is_known_to_differ = on_disk != seen and not agrees
         if on_disk == seen or agrees {
           (kept, on_disk, seen) = (margin, file_with(margin), file_with(margin))
         }
@@ -120,20 +138,30 @@ fn expect_model_to_match(actions: [Action]) {
     // Turning the page shows that all the keys so far have been handled.
     press(program, "2", "overhead")
     press(program, "7", "margin of {margins[margins.size - 1]}%")
-    expect screen(program).contains("unsaved") == (margins.last() != kept)
+    expect screen(program).contains("unsaved") == (is_known_to_differ or margins.last() != kept)
     expect read_file("plan.json") == on_disk
   }
+
+  if is_known_to_differ or margins.last() != kept {
+    press(program, "q", "Save your changes?")
+    program.type_text("d")
+  } else {
+    program.type_text("q")
+  }
+
+  expect program.wait_for_exit(5s) == 0 and read_file("plan.json") == on_disk
 }
 
-test "the file changes only by a save, which asks first if something else changed it" (
+test "only a save changes the file, and neither it nor q loses anything without asking" (
+  first: FirstFile,
   actions: Actions,
 ) with scenarios {
   set_time_limit(120s)
-  scenarios.run(main, autostart: false, () => expect_model_to_match(actions))
+  scenarios.run(main, autostart: false, () => expect_model_to_match(first, actions))
 }
 
 test "an answer about replacing the file is only good for that save" with scenarios {
-  scenarios.run(main, autostart: false, () => expect_model_to_match([
+  scenarios.run(main, autostart: false, () => expect_model_to_match(each(FirstFile.all), [
     :set_margin(16),
     :other_scribbles,
     :save(false),

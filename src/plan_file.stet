@@ -2,6 +2,7 @@
 import file_changes { Snapshot }
 import io
 import ./app { App, SaveRequest }
+import ./plan { Plan }
 import ./sample
 import ./saved { Saved }
 
@@ -24,7 +25,9 @@ pub fn open(path: Path) -> (PlanFile, App) {
 
 fn app_for(bytes: [u8]) -> App {
   claim if Saved.from_json(bytes) returns in_file {
-    succeeds and result.plan == in_file.plan
+    succeeds
+      and result.plan == in_file.plan
+      and result.has_unsaved_changes() == (in_file != Saved(result.plan))
   } else {
     fails
   }
@@ -51,6 +54,11 @@ pub fn PlanFile.save(edit self, edit app: App, request: SaveRequest) {
     app.kept_plan == old app.kept_plan
       and app.is_done == old app.is_done
       and @last_seen.bytes == old @last_seen.bytes
+  }
+
+  // Once the file is found to have changed, no plan counts as saved, so undo can't reach one.
+  claim if PlanFile.write failed io.Error { reason: :changed, .. } {
+    every plan: Plan { App { ..app, plan }.has_unsaved_changes() }
   }
 
   contents = Saved(app.plan).to_json().into_bytes()
