@@ -8,9 +8,6 @@
 - **May a replay stay below the first rung that fits?** Separate thresholds for stepping down and
   back up only make sense if it may. So it may wait before it climbs, but it never stays on a rung
   that doesn't fit. The changes that the ladder makes with no waiting are counted beside it.
-- **Should `q` ask when the file is known not to match the screen?** It asks only about edits. It doesn't
-  if the file opened with out-of-date thresholds, which an app would go on using, or if something else
-  replaced the file and you declined to overwrite it. The alternative is to show both as unsaved.
 - **Should `y` cover a change that's made while its question is open?** It does: it replaces whatever is
   there by then. The alternative is to ask again.
 - **Should unsaved work outlive a closed terminal, or Ctrl-C at "Save your changes?"** Both discard it,
@@ -29,6 +26,8 @@
    something else has changed, is never overwritten without asking.
 7. Dead air is exactly the seconds in which the person receives nothing.
 8. Removing a step that's marked useless never raises any other rung's total, in any meeting.
+9. The program never quits on `q` without asking while it knows that an existing file differs from what
+   a save would write, apart from layout.
 
 ## Other rules
 - There are four kinds of stream, each with three levels of detail and three rates. Their names, such
@@ -61,5 +60,10 @@
 - The list of steps to add offers the common limits on a count. A file that's edited by hand can have any.
 - Nothing is saved until `s`. With unsaved changes, `q` and Ctrl-C ask first. Ctrl-C at that question,
   or a signal, discards them.
+- The plan is also unsaved if its file opened with thresholds that don't match, or a save found that
+  something else had changed or removed the file. That lasts until a save succeeds, and undo doesn't
+  clear it. A new file's untouched sample isn't unsaved.
+- The file is only looked at when it's opened and at a save, so `q` doesn't notice a change since then.
+  A file is compared by what it means, so a detail or rate that's left out matches `high`.
 - A file that isn't a valid plan is refused with exit code 1. One whose thresholds don't match its plan
   opens with a notice, and the next save mends it.

@@ -13,7 +13,9 @@ select it and press Shift-K three times to give it something to do. The terminal
 80 by 24.
 
 ## Pages and keys
-A page's number or Tab goes to it. `u` undoes a change, `s` saves and `q` quits.
+A page's number or Tab goes to it. `u` undoes a change, `s` saves and `q` quits. It asks first
+if the plan is unsaved: you've changed it, the file's thresholds are out of date, or a save found that
+something else had changed the file.
 
 | Page | What it shows | Keys |
 |-|-|-|
@@ -77,12 +79,16 @@ For any ladder, costs, meeting, margin, wait and speeds:
   reads back as the same plan.
 - A save is marked as done only once its write has succeeded. Unless it was told to overwrite, that
   write is on condition that the file is still as it was last seen.
+- The plan in a file counts as unsaved on opening exactly when its thresholds aren't those that a save would
+  write. When a save finds that the file has changed, the plan counts as unsaved, as would any other plan.
+- Asking to quit with an unsaved plan opens the question, and doesn't quit.
 
 ## Where the proofs stop
 - They're about calls that return, and don't rule out a panic.
 - They stop before the screens and keys. That a page asks about the right plan and meeting, and shows
-  the answer in the right words and place, is only tested. So are the lines of the bill, the question
-  about unsaved changes, and that a save is told to overwrite only after you answer `y`.
+  the answer in the right words and place, is only tested. So are the lines of the bill, that `q` and
+  Ctrl-C go through the question about unsaved changes, that only a save clears what's known of the file,
+  and that a save is told to overwrite only after you answer `y`.
 - The calling app in the proof is a model of the three rules, in src/calling_app.stet.
 - They stop at the library's calls to read and write the file. That it's the right file, that a change
   by something else is noticed, and that a save is all or nothing are only tested: with another writer,

@@ -23,8 +23,9 @@ pub type Dialog = new_step(selected: Size) | entry(Field) | speed | unsaved | ov
 
 pub data App {
   plan: Plan,
-  // The plan as it was opened, or last saved.
-  kept_plan: Plan,
+  // The plan as it was opened, or last saved. It's none while the file is known to need a save,
+  // whatever the plan is.
+  kept_plan: Plan?,
   // The plan as it was before each change, oldest first.
   history: List<Frozen<Plan>> = [],
   page: Page = :ladder,
@@ -51,10 +52,14 @@ pub data App {
 
 pub fn App.new(plan: Plan, notice: Str = "") -> App { App { plan, kept_plan: plan, notice } }
 
-pub fn App.has_unsaved_changes(self) -> Bool { @plan != @kept_plan }
+pub fn App.has_unsaved_changes(self) -> Bool { @kept_plan != @plan }
 
 pub fn App.ask_to_quit(edit self) {
-  claim if old @has_unsaved_changes() { @dialog == :unsaved and @is_done == old @is_done } else { @is_done }
+  claim if old @has_unsaved_changes() {
+    @dialog == :unsaved and @is_done == old @is_done
+  } else {
+    @is_done
+  }
 
   if @has_unsaved_changes() { @dialog = :unsaved } else { @is_done = true }
 }
@@ -64,7 +69,9 @@ pub fn App.ask_to_save(edit self, request: SaveRequest) {
   @save_request = request
 }
 
+// Something else has changed the file, so the plan is unsaved however the question is closed.
 pub fn App.ask_to_overwrite(edit self, request: SaveRequest) {
+  @kept_plan = none
   @dialog = :overwrite(SaveRequest { ..request, overwrites: true })
 }
 

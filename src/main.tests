@@ -265,6 +265,24 @@ test "Ctrl-C asks too, while the question about replacing the file is open" with
   })
 }
 
+test "a save that fails doesn't clear what's known of the file" with scenarios {
+  scenarios.run(main, autostart: false, () => {
+    write_file("plan.json", Saved { plan: sample.starting_plan }.to_json())
+    program = start()
+    if each(false, true) {
+      write_file("plan.json", "shopping list")
+      press(program, "s", "Replace it?")
+      main_host().edit_disk(disk => disk.free_bytes = 0)
+      press(program, "y", "Not saved")
+    } else {
+      main_host().edit_disk(disk => disk.free_bytes = 0)
+      press(program, "s", "Not saved")
+    }
+
+    press(program, "q", "Save your changes?")
+  })
+}
+
 test "a new file's untouched sample quits at once, and writes nothing" with scenarios {
   scenarios.run(main, autostart: false, () => {
     program = start()

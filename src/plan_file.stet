@@ -34,7 +34,11 @@ fn app_for(bytes: [u8]) -> App {
 
   found = Saved.from_json(bytes)
   if found.is_up_to_date() { return App(found.plan) }
-  App(found.plan, "The file's thresholds don't match its plan. Press s to bring them up to date.")
+  App {
+    plan: found.plan,
+    kept_plan: none,
+    notice: "The file's thresholds don't match its plan. Press s to bring them up to date.",
+  }
 }
 
 pub fn PlanFile.save(edit self, edit app: App, request: SaveRequest) {
@@ -51,7 +55,7 @@ pub fn PlanFile.save(edit self, edit app: App, request: SaveRequest) {
   claim if PlanFile.write returned _ {
     app.kept_plan == app.plan and @last_seen.bytes == Saved(app.plan).to_json().bytes
   } else {
-    app.kept_plan == old app.kept_plan
+    (PlanFile.write failed io.Error { reason: :changed, .. } or app.kept_plan == old app.kept_plan)
       and app.is_done == old app.is_done
       and @last_seen.bytes == old @last_seen.bytes
   }
