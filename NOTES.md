@@ -1,20 +1,7 @@
 # Notes
 
 ## Open questions about the spec
-- **Which direction is "the connection"?** A speed is taken to be one person's download, and a
-  meeting to be what that person receives. Their own camera and microphone aren't counted.
-- **What is a stream's overhead?** It's taken to be a fixed number of kbit/s for each copy of the
-  stream that's sent, entered for each frame or packet rate. A dropped stream has none.
-- **May a replay stay below the first rung that fits?** Separate thresholds for stepping down and
-  back up only make sense if it may. So it may wait before it climbs, but it never stays on a rung
-  that doesn't fit. The changes that the ladder makes with no waiting are counted beside it.
-- **Should `y` cover a change that's made while its question is open?** It does: it replaces whatever is
-  there by then. The alternative is to ask again.
-- **Should unsaved work outlive a closed terminal, or Ctrl-C at "Save your changes?"** Both discard it,
-  even if it was `q` that asked. The alternatives are a recovery file, and having Ctrl-C cancel.
-- **Must the Speeds page show all four streams in 80 columns?** With 12 voices, 2 speakers, 49 thumbnails
-  and 2 screens, it leaves out Screen and says so. Only a wider terminal or the Call page shows it then.
-  The alternative is a key that scrolls sideways.
+None.
 
 ## Rules that must always hold
 1. At each speed, the ladder stops at the first rung whose total fits, or reports that none does.
@@ -30,6 +17,10 @@
    a save would write, apart from layout.
 
 ## Other rules
+- A speed is one person's download, and a meeting is what that person receives. Their own camera and
+  microphone aren't counted.
+- Overhead is a fixed number of kbit/s for each copy of a stream, entered for each frame or packet rate.
+  A dropped stream has none.
 - There are four kinds of stream, each with three levels of detail and three rates. Their names, such
   as 360p, are fixed labels. Only the costs that are entered decide the totals.
 - A step is a ceiling. One that asks for more than a stream already has does nothing.
@@ -44,6 +35,7 @@
 - Waste is the speed less the total, below full quality. What's left at full quality is spare, and with
   no call nothing counts as waste.
 - `up_at_kbps` is the total plus the margin, rounded up. The lowest rung has no margin and no wait.
+- A replay may wait before it climbs, so it can be below the first rung that fits.
 - In a replay, a jump of several rungs is one change, and so is being cut off or coming back. A second is
   held down if the plain ladder would have been on a higher rung.
 - Dead air is counted with the thresholds. It's a second with no call, or on a rung where every stream is
@@ -57,9 +49,11 @@
   to differ in their bytes.
 - A long name is cut to 16 columns, and the Meetings page has the selected one in full. If two names would
   then have the same letters and digits, every meeting is shown with its number.
+- The Speeds page may leave out a column that has no room, and then says so.
 - The list of steps to add offers the common limits on a count. A file that's edited by hand can have any.
-- Nothing is saved until `s`. With unsaved changes, `q` and Ctrl-C ask first. Ctrl-C at that question,
-  or a signal, discards them.
+- Nothing is saved until `s`. With unsaved changes, `q` and Ctrl-C ask first. Ctrl-C at "Save your
+  changes?", a closed terminal or a signal discards them.
+- `y` at "Replace it?" replaces whatever is in the file by then, even a change made while it was asking.
 - The plan is also unsaved if its file opened with thresholds that don't match, or a save found that
   something else had changed or removed the file. That lasts until a save succeeds, and undo doesn't
   clear it. A new file's untouched sample isn't unsaved.

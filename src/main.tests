@@ -173,6 +173,17 @@ test "an answer about replacing the file is only good for that save" with scenar
   ]))
 }
 
+test "y replaces a change that's made while its question is open" with scenarios {
+  scenarios.run(main, autostart: false, () => {
+    program = start()
+    write_file("plan.json", "shopping list")
+    press(program, "s", "Replace it?")
+    write_file("plan.json", "longer shopping list")
+    press(program, "y", "Saved")
+    expect read_file("plan.json") == file_with(15)
+  })
+}
+
 test "a save on the way out asks too, and only quits once it's made" with scenarios {
   scenarios.run(main, autostart: false, () => {
     program = start()
