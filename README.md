@@ -79,8 +79,8 @@ For any ladder, costs, meeting, margin, wait and speeds:
   reads back as the same plan.
 - A save is marked as done only once its write has succeeded. Unless it was told to overwrite, that
   write is on condition that the file is still as it was last seen.
-- The plan in a file counts as unsaved on opening exactly when its thresholds aren't those that a save would
-  write. When a save finds that the file has changed, the plan counts as unsaved, as would any other plan.
+- The plan that's read from a file counts as unsaved exactly when its thresholds aren't those that a save
+  would write. When a save finds that the file has changed, the plan counts as unsaved, as would any other.
 - Asking to quit with an unsaved plan opens the question, and doesn't quit.
 
 ## Where the proofs stop
@@ -96,8 +96,8 @@ For any ladder, costs, meeting, margin, wait and speeds:
   before the write can be missed.
 
 ## What else is only tested
-Editing and undo, the charts and the sketch, the made-up connections, opening a file with the plan that
-it holds, refusing one that isn't a plan, and the notice that a file's thresholds are out of date.
+Editing and undo, the charts and the sketch, the made-up connections, opening a file with the plan and
+thresholds that it holds, refusing one that isn't a plan, and the notice that its thresholds are out of date.
 Numbers' ranges and meetings' names are checked at run time, as they're typed or read.
 
 ## The code
