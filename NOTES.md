@@ -5,25 +5,37 @@ None.
 
 ## Rules that must always hold
 1. At each speed, the ladder stops at the first rung whose total fits, or reports that none does.
-2. Going down a rung never raises any stream's quality.
+2. Going down a rung never raises any stream's quality, by the order that I've set.
 3. A total includes every stream and its overhead exactly once.
 4. A replayed call never uses more than the connection has, and is never cut off while a rung fits.
 5. The thresholds that I save are the ones that were replayed, for the ladder that's saved with them.
-6. What I saved comes back as I left it, and a file that the program didn't understand, or that
-   something else has changed, is never overwritten without asking.
+6. What I saved comes back as I left it, whatever I've named the levels. A file that the program didn't
+   understand, or that something else has changed, is never overwritten without asking.
 7. Dead air is exactly the seconds in which the person receives nothing.
 8. Removing a step that's marked useless never raises any other rung's total, in any meeting.
 9. The program never quits on `q` without asking while it knows that an existing file differs from what
    a save would write, apart from layout.
+10. A step or a cost stays with the level that it was made for, whatever is added, renamed, moved or
+    removed around it. So adding or renaming a level changes no total.
 
 ## Other rules
 - A speed is one person's download, and a meeting is what that person receives. Their own camera and
   microphone aren't counted.
 - Overhead is a fixed number of kbit/s for each copy of a stream, entered for each frame or packet rate.
   A dropped stream has none.
-- There are four kinds of stream, each with three levels of detail and three rates. Their names, such
-  as 360p, are fixed labels. Only the costs that are entered decide the totals.
-- A step is a ceiling. One that asks for more than a stream already has does nothing.
+- There are four kinds of stream. Each has a list of details and a list of rates, with one to eight
+  levels in each, best first. Only the order says which is better, and full quality is the first of each.
+- A level is added as a copy, just below its original. Removing one removes the steps that name it, after
+  a question that says how many. A list's only level can't be removed. Each of these is one change to undo.
+- A level's name is one to ten columns wide, isn't blank, and has no control character. A name with only
+  spaces and invisible characters is blank. Line separators and marks that change the direction of text
+  count as control characters.
+- A typed level's name loses the spaces around it. Within one list, typed or in a file, names aren't made
+  different by spaces around them, or by how their accents are encoded.
+- If a stream has a detail and a rate of the same name, a step to either says which it is, as in
+  "Speaker to low (rate)".
+- A step is a ceiling, by the order that its list has now. One that asks for more than a stream already has
+  does nothing, and stays in the ladder.
 - A total that equals the speed fits.
 - A lower quality may be given a higher cost. The ladder then never stops at a rung that costs at least
   as much as one above it, and that rung has no thresholds.
@@ -49,15 +61,25 @@ None.
   to differ in their bytes.
 - A long name is cut to 16 columns, and the Meetings page has the selected one in full. If two names would
   then have the same letters and digits, every meeting is shown with its number.
-- The Speeds page may leave out a column that has no room, and then says so.
-- The list of steps to add offers the common limits on a count. A file that's edited by hand can have any.
+- The Speeds page may leave out a column that has no room. It then says so, and lists what's received at
+  the selected speed. On the Call page, what doesn't fit in a tile's title is listed below the sketch.
+- The sketch draws a list's first level at its best, the last of several at its worst, and all the others
+  alike, in between.
+- The list of steps to add offers every level but the first of each list, and the common limits on a count.
+  A file that's edited by hand can have any.
 - Nothing is saved until `s`. With unsaved changes, `q` and Ctrl-C ask first. Ctrl-C at "Save your
   changes?", a closed terminal or a signal discards them.
 - `y` at "Replace it?" replaces whatever is in the file by then, even a change made while it was asking.
-- The plan is also unsaved if its file opened with thresholds that don't match, or a save found that
-  something else had changed or removed the file. That lasts until a save succeeds, and undo doesn't
-  clear it. A new file's untouched sample isn't unsaved.
+- The plan is also unsaved if its file opened in the old form or with thresholds that don't match, or a
+  save found that something else had changed or removed the file. That lasts until a save succeeds, and
+  undo doesn't clear it. A new file's untouched sample isn't unsaved.
 - The file is only looked at when it's opened and at a save, so `q` doesn't notice a change since then.
-  A file is compared by what it means, so a detail or rate that's left out matches `high`.
+  A file is compared by what it means, so a detail or rate that's left out matches the first in its list.
 - A file that isn't a valid plan is refused with exit code 1. One whose thresholds don't match its plan
   opens with a notice, and the next save mends it.
+- A file isn't valid if a list breaks the rules above, a cost is missing or left over, or a step names a
+  level that its list lacks. The message names the stream, and the level if there is one. Steps and costs
+  have to spell a name exactly as its list does. An unknown name in `receives` only makes the thresholds
+  out of date.
+- A file in the old form, with high, medium and low and no lists, opens with the sample's names for them. A
+  notice says that the next save writes names in their place, and also if the thresholds were out of date.
