@@ -22,6 +22,15 @@ pub fn PerStream.of(self, stream: Stream) -> edit T {
   }
 }
 
+pub fn PerStream.map<T, U, E>(self, convert: fn(Stream, T) -> U fails E) -> PerStream<U> fails E {
+  PerStream {
+    voices: convert(:voices, @voices),
+    speaker: convert(:speaker, @speaker),
+    thumbnails: convert(:thumbnails, @thumbnails),
+    screen: convert(:screen, @screen),
+  }
+}
+
 // The claims about a step find its stream by `of`, as the code does, so `of` has one of its own.
 pub proof fn streams_are_not_mixed_up(call: Call) {
   claim call.of(:voices) == call.voices

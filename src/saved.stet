@@ -2,16 +2,16 @@
 // write keeps the two in step.
 part calling_app
 
-import json { Json }
+import json
 import ./costs { Total, exact_total }
 import ./ladder { Rung, rungs_for }
+import ./old_file { OldFile }
 import ./plan { Meeting, Percent, Plan }
 import ./quality { Call }
 import ./thresholds { Threshold, are_thresholds_of, thresholds_for }
 
 // A file that's written by hand can leave the thresholds out.
 pub data Saved { plan: Plan, thresholds: List<MeetingThresholds> = [] }
-pub Saved is Json { is_saved = true }
 
 pub data MeetingThresholds { meeting: Text, rungs: List<SavedRung> }
 
@@ -75,11 +75,11 @@ fn meeting_thresholds(plan: Plan, meeting: Meeting) -> MeetingThresholds {
 // A plan that was edited outside the program may no longer match its thresholds.
 pub fn Saved.is_up_to_date(self) -> Bool { self == Saved(@plan) }
 
-pub fn Saved.to_json(self) -> Text { json.pretty(json.encode(self)) + "\n" }
+pub fn Saved.to_json(self) -> Text { json.pretty(json.encode(OldFile(self))) + "\n" }
 
 // A name that this version doesn't know is refused, since the next save would erase it.
-pub fn Saved.from_json(contents: [u8]) -> Saved { json.decode_saved<Saved>(contents) }
+pub fn Saved.from_json(contents: [u8]) -> Saved { json.decode_saved<OldFile>(contents).to_saved() }
 
-pub proof fn reads_back(saved: Saved) { claim json.means_as_saved(saved.to_json(), saved) }
+pub proof fn reads_back(saved: Saved) { claim json.means_as_saved(saved.to_json(), OldFile(saved)) }
 
 pub proof fn comes_back_as_it_was(saved: Saved) { claim Saved.from_json(saved.to_json()) == saved }
