@@ -1,5 +1,6 @@
 // What each stream costs at each quality, and what a whole call adds up to.
-import ./quality { Call, Feed, Level, PerStream, Stream }
+import ./levels { LevelNames, Side }
+import ./quality { Call, Cut, Feed, PerStream, Stream }
 
 // A number of kbit/s that the engineer enters.
 pub type Kbps = u32
@@ -8,25 +9,38 @@ pub type Kbps = u32
 pub type Total = Int where 0 <= it <= max_total
 pub const max_total = 1 << 51
 
-pub data PerLevel<T> { high: T, medium: T, low: T }
-
-pub fn PerLevel.at(self, level: Level) -> edit T {
-  match level {
-    :high => @high
-    :medium => @medium
-    :low => @low
-  }
+// A stream's levels, and the cost of one copy at each. `media` is by detail and then by rate.
+// `overhead` is by rate alone, since headers are paid for by the packet.
+pub data StreamCosts {
+  details: LevelNames,
+  rates: LevelNames,
+  media: List<List<Kbps>>,
+  overhead: List<Kbps>,
 }
-
-// The cost of one copy of a stream. `media` is by detail and then by rate. `overhead` is by rate
-// alone, since headers are paid for by the packet.
-pub data StreamCosts { media: PerLevel<PerLevel<Kbps>>, overhead: PerLevel<Kbps> }
+  where media.size == details.size
+    and overhead.size == rates.size
+    and every row in media { row.size == rates.size }
 
 pub type Costs = PerStream<StreamCosts>
 
-pub fn StreamCosts.media_of(self, feed: Feed) -> Kbps { @media.at(feed.detail).at(feed.rate) }
+pub fn StreamCosts.names(self, side: Side) -> read LevelNames {
+  match side {
+    :detail => @details
+    :rate => @rates
+  }
+}
 
-pub fn StreamCosts.overhead_of(self, feed: Feed) -> Kbps { @overhead.at(feed.rate) }
+pub fn StreamCosts.has_level_for(self, cut: Cut) -> Bool {
+  match cut {
+    :detail(level) => level < @details.size
+    :rate(level) => level < @rates.size
+    :keep(_) => true
+  }
+}
+
+pub fn StreamCosts.media_of(self, feed: Feed) -> Kbps { @media[feed.detail][feed.rate] }
+
+pub fn StreamCosts.overhead_of(self, feed: Feed) -> Kbps { @overhead[feed.rate] }
 
 pub fn StreamCosts.subtotal(self, feed: Feed) -> Int {
   Int(feed.count) * (Int(@media_of(feed)) + @overhead_of(feed))
@@ -49,16 +63,8 @@ pub spec fn exact_total(costs: Costs, call: Call) -> Int {
     + exact_cost(costs.screen, call.screen)
 }
 
+// A spec needs a value for a level that isn't listed, but `total` never returns with one.
 spec fn exact_cost(costs: StreamCosts, feed: Feed) -> Int {
-  by_rate = match feed.detail {
-    :high => costs.media.high
-    :medium => costs.media.medium
-    :low => costs.media.low
-  }
-
-  feed.count * match feed.rate {
-    :high => Int(by_rate.high) + costs.overhead.high
-    :medium => Int(by_rate.medium) + costs.overhead.medium
-    :low => Int(by_rate.low) + costs.overhead.low
-  }
+  if feed.detail >= costs.details.size or feed.rate >= costs.rates.size { return 0 }
+  feed.count * (Int(costs.media[feed.detail][feed.rate]) + costs.overhead[feed.rate])
 }

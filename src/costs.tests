@@ -4,9 +4,9 @@ const prices = sample.starting_plan.costs
 
 test "a total has each copy of each stream, with its overhead" {
   call = PerStream {
-    voices: Feed { count: 3, rate: :low },
-    speaker: Feed { count: 1, detail: :medium },
-    thumbnails: Feed { count: 8, detail: :low, rate: :medium },
+    voices: Feed { count: 3, rate: 2 },
+    speaker: Feed { count: 1, detail: 1 },
+    thumbnails: Feed { count: 8, detail: 2, rate: 1 },
     screen: Feed { count: 0 },
   }
 
@@ -14,8 +14,8 @@ test "a total has each copy of each stream, with its overhead" {
 }
 
 test "the largest numbers that can be entered add up exactly" {
-  most = PerLevel<Kbps> { high: 4_294_967_295, medium: 0, low: 0 }
-  dearest = StreamCosts { media: PerLevel { high: most, medium: most, low: most }, overhead: most }
+  most: Kbps = 4_294_967_295
+  dearest = StreamCosts { details: ["best"], rates: ["best"], media: [[most]], overhead: [most] }
   feed = Feed { count: 65_535 }
   expect total(
     PerStream { voices: dearest, speaker: dearest, thumbnails: dearest, screen: dearest },

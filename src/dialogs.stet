@@ -1,7 +1,9 @@
 // The questions that open over a page.
 import extra/term_ui as ui
 import ./app { App, SaveRequest }
+import ./costs { StreamCosts }
 import ./fields { Refused }
+import ./levels { Level }
 import ./quality { Count, Cut, Step, Stream }
 import ./sheet
 import ./words
@@ -13,7 +15,7 @@ pub fn show(edit app: App) {
     some(:overwrite(request)) => overwrite(edit app, request)
     some(:new_step(selected)) => new_step(edit app, selected)
     some(:entry(field)) => {
-      title = field.title()
+      title = field.title(app.plan.costs)
       ask(
         edit app,
         title,
@@ -33,10 +35,11 @@ pub fn show(edit app: App) {
   }
 }
 
-const offered_steps: List<Step> = Stream.all.flat_map(stream => steps_for(stream))
+fn steps_for(stream: Stream, costs: StreamCosts) -> List<Step> {
+  var cuts = List<Cut>()
+  for level in 1..costs.details.size { cuts.push(:detail(Level(level))) }
+  for level in 1..costs.rates.size { cuts.push(:rate(Level(level))) }
 
-fn steps_for(stream: Stream) -> List<Step> {
-  var cuts: List<Cut> = [:detail(:medium), :detail(:low), :rate(:medium), :rate(:low)]
   limits: List<Count> = match stream {
     :thumbnails => [16, 9, 6, 4, 2, 1, 0]
     :voices => [2, 1, 0]
@@ -48,11 +51,14 @@ fn steps_for(stream: Stream) -> List<Step> {
 }
 
 fn new_step(edit app: App, was_selected: Size) {
-  ui.dialog("new step", "Add a step below rung {app.rung}", height: :percent(80), () => {
+  offered_steps = Stream.all.flat_map(stream => steps_for(stream, app.plan.costs.of(stream)))
+  title = "Add a step below rung {app.rung}"
+  ui.dialog("new step", title, width: :fixed(56), height: :percent(80), () => {
     selected = ui.list("steps", offered_steps.size, was_selected, at => {
       step = offered_steps[at]
       ui.label(
-        words.step_name(step) + if app.plan.steps.has(step) { "  (in the ladder)" } else { "" }
+        words.step_name(app.plan.costs, step)
+          + if app.plan.steps.has(step) { "  (in the ladder)" } else { "" }
       )
     })
 

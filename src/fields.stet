@@ -1,8 +1,9 @@
 // The parts of a plan that are entered by typing, and what each one accepts.
 import unicode
-import ./costs { Kbps }
+import ./costs { Costs, Kbps }
+import ./levels { Level, is_same_name }
 import ./plan { Meeting, Name, Plan }
-import ./quality { Count, Level, Stream }
+import ./quality { Count, Stream }
 import ./words
 
 pub type Field =
@@ -18,10 +19,11 @@ pub type Field =
 
 pub data Refused { reason: Text }
 
-pub fn Field.title(self) -> Text {
+pub fn Field.title(self, costs: Costs) -> Text {
   match self {
-    :media(stream, detail, rate) => cost_title(stream, words.detail_name(stream, detail), rate)
-    :overhead(stream, rate) => cost_title(stream, "overhead", rate)
+    :media(stream, detail, rate) =>
+      cost_title(costs, stream, costs.of(stream).details[detail], rate)
+    :overhead(stream, rate) => cost_title(costs, stream, "overhead", rate)
     :margin => "Margin for stepping up, in percent"
     :wait => "Wait before stepping up, in seconds"
     :peak => "Peak speed of the made-up connections, in kbit/s"
@@ -31,14 +33,14 @@ pub fn Field.title(self) -> Text {
   }
 }
 
-fn cost_title(stream: Stream, part: Str, rate: Level) -> Text {
-  "{words.stream_name(stream)}, {part} at {words.rate_name(stream, rate)}, in kbit/s"
+fn cost_title(costs: Costs, stream: Stream, part: Str, rate: Level) -> Text {
+  "{words.stream_name(stream)}, {part} at {costs.of(stream).rates[rate]}, in kbit/s"
 }
 
 pub fn Field.value_in(self, plan: Plan, meeting: Size) -> Text {
   value: Int = match self {
-    :media(stream, detail, rate) => plan.costs.of(stream).media.at(detail).at(rate)
-    :overhead(stream, rate) => plan.costs.of(stream).overhead.at(rate)
+    :media(stream, detail, rate) => plan.costs.of(stream).media[detail][rate]
+    :overhead(stream, rate) => plan.costs.of(stream).overhead[rate]
     :margin => plan.caution.margin_percent
     :wait => plan.caution.wait_seconds
     :peak => plan.conditions.peak_kbps
@@ -56,9 +58,9 @@ pub fn Field.set(self, edit plan: Plan, meeting: Size, typed: Str) {
 
   match self {
     :media(stream, detail, rate) => {
-      plan.costs.of(stream).media.at(detail).at(rate) = parse_kbps(typed)
+      plan.costs.of(stream).media[detail][rate] = parse_kbps(typed)
     }
-    :overhead(stream, rate) => plan.costs.of(stream).overhead.at(rate) = parse_kbps(typed)
+    :overhead(stream, rate) => plan.costs.of(stream).overhead[rate] = parse_kbps(typed)
     :margin => plan.caution.margin_percent = u8(parse_number(typed, u8.max_value()))
     :wait => plan.caution.wait_seconds = u8(parse_number(typed, u8.max_value()))
     :peak => plan.conditions.peak_kbps = parse_kbps(typed)
@@ -78,7 +80,7 @@ pub fn Field.set(self, edit plan: Plan, meeting: Size, typed: Str) {
 
 fn unused_name(others: [Meeting], typed: Str) -> Name {
   name = Name.of(copy unicode.trim(typed)) else fail Refused { reason: "A name can't be blank." }
-  if others.any(other => unicode.nfc(unicode.trim(other.name)) == unicode.nfc(name)) {
+  if others.any(other => is_same_name(other.name, name)) {
     fail Refused { reason: "There's already a meeting with that name." }
   }
 

@@ -38,9 +38,9 @@ test "a step that does nothing says why" {
 
 test "a step can lower quality and save nothing, or cost more" {
   var plan = sample.starting_plan
-  plan.costs.speaker.media.medium.high = 1500
+  plan.costs.speaker.media[1][0] = 1500
   expect effects(plan, 0)[3] == :saves_nothing
-  plan.costs.speaker.media.medium.high = 1507
+  plan.costs.speaker.media[1][0] = 1507
   expect effects(plan, 0)[3] == :costs_more(7)
 }
 
@@ -48,20 +48,20 @@ test "a step can lower quality and save nothing, or cost more" {
 test "a step is useless only if it saves nothing in every meeting" {
   var plan = sample.starting_plan
   plan.steps = [
-    Step { stream: :thumbnails, cut: :rate(:low) },
-    Step { stream: :thumbnails, cut: :rate(:medium) },
-    Step { stream: :speaker, cut: :rate(:low) },
-    Step { stream: :speaker, cut: :detail(:low) },
+    Step { stream: :thumbnails, cut: :rate(2) },
+    Step { stream: :thumbnails, cut: :rate(1) },
+    Step { stream: :speaker, cut: :rate(2) },
+    Step { stream: :speaker, cut: :detail(2) },
   ]
-  plan.costs.speaker.media.low.low = 651
+  plan.costs.speaker.media[2][2] = 651
   expect useless_steps(plan) == [false, true, false, true]
 }
 
 test "of two steps that cover for each other, either is useless until the other is removed" {
-  smaller = Step { stream: :speaker, cut: :detail(:medium) }
+  smaller = Step { stream: :speaker, cut: :detail(1) }
   var plan = sample.starting_plan
-  plan.steps = [smaller, smaller, Step { stream: :speaker, cut: :rate(:medium) }]
-  plan.costs.speaker.media.medium.high = 1500
+  plan.steps = [smaller, smaller, Step { stream: :speaker, cut: :rate(1) }]
+  plan.costs.speaker.media[1][0] = 1500
   expect useless_steps(plan) == [true, true, false]
   _ = plan.steps.remove(0)
   expect useless_steps(plan) == [false, false]

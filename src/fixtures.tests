@@ -1,8 +1,12 @@
 // Helpers that the tests share.
 import json
-import ./costs { Total }
+import ./connections { Conditions }
+import ./costs { Kbps, StreamCosts, Total }
 import ./ladder { Rung }
-import ./quality { PerStream, full_quality }
+import ./levels { Level, Side }
+import ./plan { Caution, Meetings, Plan }
+import ./quality { Cut, PerStream, Step, Stream, full_quality }
+import ./sample
 
 // The sample, as the program saved it when every level was high, medium or low.
 pub const old_sample: Text = json.pretty(old_sample_lines.utf8_lossy()) + "\n"
@@ -12,4 +16,44 @@ const old_sample_lines: [u8] = embed "old_sample.json"
 pub fn rungs_costing(totals: [Total]) -> List<Rung> {
   call = full_quality(PerStream { voices: 1, speaker: 0, thumbnails: 0, screen: 0 })
   totals.map(total => Rung { call, total })
+}
+
+// A plan's lists, costs and steps have to agree, which drawn ones seldom would. So tests draw this,
+// and make a plan of it.
+pub data DrawnPlan {
+  steps: List<Step>,
+  costs: PerStream<DrawnCosts>,
+  meetings: Meetings,
+  caution: Caution,
+  conditions: Conditions,
+}
+
+pub data DrawnCosts { media: [[Kbps; 8]; 8], overhead: [Kbps; 8] }
+
+pub fn DrawnPlan.plan(self) -> Plan {
+  costs = @costs.map((stream, drawn) => {
+    StreamCosts { details, rates, .. } = sample.starting_plan.costs.of(stream)
+    StreamCosts {
+      details,
+      rates,
+      media: drawn.media[..details.size].map(row => copy row[..rates.size]),
+      overhead: copy drawn.overhead[..rates.size],
+    }
+  })
+
+  steps = @steps.map(step => Step { ..step, cut: listed_cut(costs.of(step.stream), step.cut) })
+  Plan { steps, costs, meetings: @meetings, caution: @caution, conditions: @conditions }
+}
+
+// Brings a drawn cut's level within its list.
+pub fn listed_cut(costs: StreamCosts, cut: Cut) -> Cut {
+  match cut {
+    :detail(level) => :detail(Level(level % costs.details.size))
+    :rate(level) => :rate(Level(level % costs.rates.size))
+    :keep(_) => cut
+  }
+}
+
+pub fn listed(plan: Plan, stream: Stream, side: Side, level: Level) -> Level {
+  Level(level % plan.costs.of(stream).names(side).size)
 }

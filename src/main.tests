@@ -235,7 +235,7 @@ test "thresholds that don't match their plan are pointed out" with scenarios {
 test "out-of-date thresholds are unsaved until a save, whatever is undone" with scenarios {
   scenarios.run(main, autostart: false, () => {
     var by_hand = Saved(sample.starting_plan)
-    by_hand.plan.costs.speaker.media.high.high = 2500
+    by_hand.plan.costs.speaker.media[0][0] = 2500
     write_file("plan.json", by_hand.to_json())
     first = start()
     press(first, "", "don't match")

@@ -2,9 +2,10 @@
 // types of its own, so that the plan's can change while these stay as they are.
 import json { Json }
 import ./connections { Conditions }
-import ./costs { Kbps, PerLevel, StreamCosts, Total }
+import ./costs { Kbps, StreamCosts, Total }
+import ./levels { Level, LevelNames }
 import ./plan { Caution, Meetings, Plan }
-import ./quality { Count, Feed, Level, PerStream, Step, Stream }
+import ./quality { Count, Feed, PerStream, Step, Stream }
 import ./saved { MeetingThresholds, Saved, SavedRung }
 
 pub data OldFile { plan: OldPlan, thresholds: List<OldThresholds> = [] }
@@ -19,6 +20,7 @@ pub data OldPlan {
 }
 
 pub type OldLevel = high | medium | low
+pub data PerLevel<T> { high: T, medium: T, low: T }
 pub type OldCut = detail(OldLevel) | rate(OldLevel) | keep(Count)
 pub data OldStep { stream: Stream, cut: OldCut }
 pub data OldCosts { media: PerLevel<PerLevel<Kbps>>, overhead: PerLevel<Kbps> }
@@ -33,14 +35,26 @@ pub data OldRung {
 
 pub data OldFeed { count: Count, detail: OldLevel = :high, rate: OldLevel = :high }
 
+// What the pages have called high, medium and low.
+const detail_names: PerStream<LevelNames> = PerStream {
+  voices: ["rich", "clear", "muffled"],
+  speaker: ["720p", "360p", "180p"],
+  thumbnails: ["270p", "180p", "90p"],
+  screen: ["1080p", "720p", "540p"],
+}
+
+const rate_names: PerStream<LevelNames> = PerStream {
+  voices: ["20 ms", "40 ms", "60 ms"],
+  speaker: ["30 fps", "15 fps", "7 fps"],
+  thumbnails: ["30 fps", "15 fps", "7 fps"],
+  screen: ["15 fps", "5 fps", "1 fps"],
+}
+
 pub fn OldFile.to_saved(self) -> Saved {
   Saved {
     plan: Plan {
       steps: @plan.steps.map(step => step.to_step()),
-      costs: @plan.costs.map((_, costs) => StreamCosts {
-        media: costs.media,
-        overhead: costs.overhead,
-      }),
+      costs: @plan.costs.map((stream, costs) => costs.to_costs(stream)),
       meetings: @plan.meetings,
       caution: @plan.caution,
       conditions: @plan.conditions,
@@ -52,7 +66,18 @@ pub fn OldFile.to_saved(self) -> Saved {
   }
 }
 
-fn OldLevel.to_level(self) -> Level { Level.all[Int(self)] }
+fn OldLevel.to_level(self) -> Level { Level(Int(self)) }
+
+fn PerLevel.to_list<T: Copy>(self) -> List<T> { [@high, @medium, @low] }
+
+fn OldCosts.to_costs(self, stream: Stream) -> StreamCosts {
+  StreamCosts {
+    details: detail_names.of(stream),
+    rates: rate_names.of(stream),
+    media: @media.to_list().map(row => row.to_list()),
+    overhead: @overhead.to_list(),
+  }
+}
 
 fn OldStep.to_step(self) -> Step {
   Step {
@@ -84,8 +109,8 @@ pub fn OldFile.new(saved: Saved) -> OldFile {
     plan: OldPlan {
       steps: plan.steps.map(step => OldStep(step)),
       costs: plan.costs.map((_, costs) => OldCosts {
-        media: costs.media,
-        overhead: costs.overhead,
+        media: per_level(costs.media.map(row => per_level(row))),
+        overhead: per_level(costs.overhead),
       }),
       meetings: plan.meetings,
       caution: plan.caution,
@@ -96,6 +121,10 @@ pub fn OldFile.new(saved: Saved) -> OldFile {
       rungs: entry.rungs.map(rung => OldRung(rung)),
     }),
   }
+}
+
+fn per_level<T: Copy>(items: [T]) -> PerLevel<T> {
+  PerLevel { high: items[0], medium: items[1], low: items[2] }
 }
 
 fn old_level(level: Level) -> OldLevel { OldLevel.all[Int(level)] }

@@ -2,21 +2,41 @@
 // more jerkily.
 import extra/term_ui as ui
 import extra/tui { Frame, Run, Style }
-import ./quality { Call, Feed, Level, Stream }
+import ./costs { Costs, StreamCosts }
+import ./levels { Level }
+import ./quality { Call, Count, Feed, Stream }
 import ./sheet
 import ./words
+
+// The sketch has three ways to draw a detail or a rate, however many levels there are.
+type Grade = high | medium | low
+
+// A feed as it's drawn.
+data Look { count: Count, detail: Grade, rate: Grade }
+
+fn look_of(costs: StreamCosts, feed: Feed) -> Look {
+  Look {
+    count: feed.count,
+    detail: grade(feed.detail, costs.details.size),
+    rate: grade(feed.rate, costs.rates.size),
+  }
+}
+
+fn grade(level: Level, level_count: Size) -> Grade {
+  if level == 0 { :high } else if level + 1 < level_count { :medium } else { :low }
+}
 
 // The sketch moves once in each beat at the highest rate.
 const beat = 125ms
 
-table beats_per_frame(rate: Level) -> Int {
+table beats_per_frame(rate: Grade) -> Int {
   :high   => 1
   :medium => 3
   :low    => 9
 }
 
 // The `m` is where the mouth goes.
-table face(detail: Level) -> [Str; 6] {
+table face(detail: Grade) -> [Str; 6] {
   :high   => [
     `   .-"""-.   `,
     `  /  o o  \  `,
@@ -43,19 +63,19 @@ table face(detail: Level) -> [Str; 6] {
   ]
 }
 
-table mouths(detail: Level) -> [Str; 2] {
+table mouths(detail: Grade) -> [Str; 2] {
   :high   => ["-", "O"]
   :medium => ["▄", "█"]
   :low    => ["▒", "▓"]
 }
 
-table small_faces(detail: Level) -> [Str; 2] {
+table small_faces(detail: Grade) -> [Str; 2] {
   :high   => ["(o_o)", "(^_^)"]
   :medium => ["▐•▄•▌", "▐-▄-▌"]
   :low    => ["░▒▓▒░", "░▓▒▓░"]
 }
 
-table slide(detail: Level) -> [Str; 5] {
+table slide(detail: Grade) -> [Str; 5] {
   :high   => [
     "Plans for spring       ",
     "                      █",
@@ -79,55 +99,66 @@ table slide(detail: Level) -> [Str; 5] {
   ]
 }
 
-table waveform(detail: Level) -> Str {
+table waveform(detail: Grade) -> Str {
   :high   => "▁▃▇▄█▂▅▁▂▆█▃▅▇▂▁▄▂▆▃"
   :medium => "▂▂▆▆▆▄▄▂▂▆▆▄▄▆▄▂▂▂▄▄"
   :low    => "▂▂▃▃▃▃▃▂▂▃▃▃▃▃▃▂▂▂▂▂"
 }
 
 // `full` is the meeting at full quality. A stream that it lacks has no tile.
-pub fn show(full: Call, call: Call) {
+pub fn show(costs: Costs, full: Call, call: Call) {
   // The timer's only job is to make the view run again.
   _ = ui.every("beat", beat)
-  show_at(full, call, ui.elapsed().ms() / beat.ms())
+  show_at(costs, full, call, ui.elapsed().ms() / beat.ms())
 }
 
-fn show_at(full: Call, call: Call, beats: Int) {
+fn show_at(costs: Costs, full: Call, call: Call, beats: Int) {
+  looks = call.map((stream, feed) => look_of(costs.of(stream), feed))
   ui.row(height: :fixed(8), () => {
     tile(
+      costs,
       :screen,
       full,
       call,
       :fixed(27),
-      (edit frame) => draw_screen(edit frame, call.screen, beats),
+      (edit frame) => draw_screen(edit frame, looks.screen, beats),
     )
     tile(
+      costs,
       :speaker,
       full,
       call,
       :fixed(23),
-      (edit frame) => draw_speaker(edit frame, call.speaker, beats),
+      (edit frame) => draw_speaker(edit frame, looks.speaker, beats),
     )
     tile(
+      costs,
       :thumbnails,
       full,
       call,
       :fill,
-      (edit frame) => draw_thumbnails(edit frame, call.thumbnails, beats),
+      (edit frame) => draw_thumbnails(edit frame, looks.thumbnails, beats),
     )
     if full.screen.count == 0 and full.speaker.count == 0 and full.thumbnails.count == 0 {
       ui.label("This meeting has no video.", style: sheet.muted)
     }
   })
 
-  if full.voices.count > 0 { voices(call.voices, beats) }
+  if full.voices.count > 0 { voices(costs.voices, call.voices, beats) }
 }
 
-fn tile(stream: Stream, full: Call, call: Call, width: ui.Length, draw: fn(edit Frame)) {
+fn tile(
+  costs: Costs,
+  stream: Stream,
+  full: Call,
+  call: Call,
+  width: ui.Length,
+  draw: fn(edit Frame),
+) {
   if full.of(stream).count == 0 { return }
   if call.of(stream).count > 0 {
     ui.panel(
-      "{words.stream_name(stream)} {words.feed(stream, call.of(stream))}",
+      "{words.stream_name(stream)} {words.feed(costs.of(stream), call.of(stream))}",
       width: width,
       () => ui.canvas((edit frame) => draw(edit frame)),
     )
@@ -140,57 +171,52 @@ fn tile(stream: Stream, full: Call, call: Call, width: ui.Length, draw: fn(edit 
   }
 }
 
-fn frame_number(feed: Feed, beats: Int) -> Int { beats / beats_per_frame(feed.rate) }
+fn frame_number(look: Look, beats: Int) -> Int { beats / beats_per_frame(look.rate) }
 
 // The beat on which the latest frame arrived.
-fn last_arrival(feed: Feed, beats: Int) -> Int { beats - beats % beats_per_frame(feed.rate) }
+fn last_arrival(look: Look, beats: Int) -> Int { beats - beats % beats_per_frame(look.rate) }
 
-fn draw_screen(edit frame: Frame, feed: Feed, beats: Int) {
-  for row, line in slide(feed.detail) { frame.put(0, row, line, Style { color: :cyan }) }
-  frame.put(last_arrival(feed, beats) % 23, 5, "▲", Style { color: :red })
+fn draw_screen(edit frame: Frame, look: Look, beats: Int) {
+  for row, line in slide(look.detail) { frame.put(0, row, line, Style { color: :cyan }) }
+  frame.put(last_arrival(look, beats) % 23, 5, "▲", Style { color: :red })
 }
 
-fn draw_speaker(edit frame: Frame, feed: Feed, beats: Int) {
-  mouth = mouths(feed.detail)[frame_number(feed, beats) % 2]
-  for row, line in face(feed.detail) {
+fn draw_speaker(edit frame: Frame, look: Look, beats: Int) {
+  mouth = mouths(look.detail)[frame_number(look, beats) % 2]
+  for row, line in face(look.detail) {
     frame.put(4, row, line.replace("m", mouth), Style { color: :yellow })
   }
 }
 
 // Draws as many as there's room for. The tile's title has their number.
-fn draw_thumbnails(edit frame: Frame, feed: Feed, beats: Int) {
+fn draw_thumbnails(edit frame: Frame, look: Look, beats: Int) {
   colors: [tui.Color; 3] = [:green, :magenta, :blue]
   per_row = (frame.columns + 1) / 6
-  for at in 0..min(Int(feed.count), per_row * 3) {
-    small_face = small_faces(feed.detail)[(frame_number(feed, beats) + at) / 2 % 2]
+  for at in 0..min(Int(look.count), per_row * 3) {
+    small_face = small_faces(look.detail)[(frame_number(look, beats) + at) / 2 % 2]
     frame.put(at % per_row * 6, at / per_row * 2, small_face, Style { color: colors[at % 3] })
   }
 }
 
-fn voices(feed: Feed, beats: Int) {
+fn voices(costs: StreamCosts, feed: Feed, beats: Int) {
   if feed.count == 0 { return ui.label(" Silence", style: sheet.alarm) }
-  wave = waveform(feed.detail).char_list()
+  look = look_of(costs, feed)
+  wave = waveform(look.detail).char_list()
   var drawn = ""
   for at in 0..wave.size {
-    drawn.push_char(wave[(at + last_arrival(feed, beats)) % wave.size])
+    drawn.push_char(wave[(at + last_arrival(look, beats)) % wave.size])
   }
 
   ui.styled_text(
     [
       Run { text: " {drawn}", style: Style { color: :green } },
-      Run { text: "  {sound_words(feed)}" },
+      Run { text: "  {sound_words(costs, feed)}" },
     ],
     wraps: false,
   )
 }
 
-fn sound_words(feed: Feed) -> Text {
-  delay = match feed.rate {
-    :high => "no added delay"
-    :medium => "a little delay"
-    :low => "more delay"
-  }
-
+fn sound_words(costs: StreamCosts, feed: Feed) -> Text {
   count = Int(feed.count).with_noun("voice", "voices")
-  "{count}, {words.detail_name(:voices, feed.detail)}, with {delay}"
+  "{count}, {costs.details[feed.detail]}, at {costs.rates[feed.rate]}"
 }

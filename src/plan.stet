@@ -28,4 +28,4 @@ pub data Plan {
   meetings: Meetings,
   caution: Caution,
   conditions: Conditions,
-}
+} where every step in steps { costs.of(step.stream).has_level_for(step.cut) }

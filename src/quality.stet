@@ -1,13 +1,7 @@
 // What a person receives in a call, and the steps that give some of it up.
+import ./levels { Level }
 
 pub type Stream = voices | speaker | thumbnails | screen
-
-// How good one side of a stream's quality is. A higher rank is better.
-pub table Level | rank: Int {
-  high          | 2
-  medium        | 1
-  low           | 0
-}
 
 pub type Count = u16
 
@@ -41,7 +35,7 @@ pub proof fn streams_are_not_mixed_up(call: Call) {
 
 // `count` copies of a stream, such as eight thumbnails. `detail` is the size of a picture or the
 // richness of a voice, and `rate` is how often a frame or a packet of sound arrives.
-pub data Feed { count: Count, detail: Level = :high, rate: Level = :high }
+pub data Feed { count: Count, detail: Level = 0, rate: Level = 0 }
 
 // All that one person receives.
 pub type Call = PerStream<Feed>
@@ -52,7 +46,6 @@ pub type Cut = detail(Level) | rate(Level) | keep(Count)
 
 pub data Step { stream: Stream, cut: Cut }
 
-// This states the order of qualities for itself, so that a wrong `rank` can't satisfy it.
 pub spec fn is_no_better(lower: Call, upper: Call) -> Bool {
   feed_is_no_better(lower.voices, upper.voices)
     and feed_is_no_better(lower.speaker, upper.speaker)
@@ -66,9 +59,8 @@ spec fn feed_is_no_better(lower: Feed, upper: Feed) -> Bool {
     and is_at_most(lower.rate, upper.rate)
 }
 
-spec fn is_at_most(level: Level, ceiling: Level) -> Bool {
-  level == ceiling or level is :low or ceiling is :high
-}
+// A list has its best level first.
+spec fn is_at_most(level: Level, ceiling: Level) -> Bool { level >= ceiling }
 
 // The feed is at or below the cut's ceiling.
 pub spec fn is_within(feed: Feed, cut: Cut) -> Bool {
@@ -81,7 +73,7 @@ pub spec fn is_within(feed: Feed, cut: Cut) -> Bool {
 
 pub fn full_quality(counts: PerStream<Count>) -> Call {
   claim every stream: Stream {
-    result.of(stream) == Feed { count: counts.of(stream), detail: :high, rate: :high }
+    result.of(stream) == Feed { count: counts.of(stream), detail: 0, rate: 0 }
   }
 
   PerStream {
@@ -126,6 +118,4 @@ fn Feed.after(self, cut: Cut) -> Feed {
   }
 }
 
-fn worse(a: Level, b: Level) -> Level {
-  if a.rank <= b.rank { a } else { b }
-}
+fn worse(a: Level, b: Level) -> Level { max(a, b) }

@@ -7,17 +7,17 @@ fn after_cuts(stream: Stream, cuts: [Cut]) -> Feed {
 }
 
 test "each cut lowers one side of a stream" {
-  expect after_cuts(:thumbnails, [:detail(:medium)]) == Feed { count: 8, detail: :medium }
-  expect after_cuts(:thumbnails, [:rate(:low)]) == Feed { count: 8, rate: :low }
+  expect after_cuts(:thumbnails, [:detail(1)]) == Feed { count: 8, detail: 1 }
+  expect after_cuts(:thumbnails, [:rate(2)]) == Feed { count: 8, rate: 2 }
   expect after_cuts(:thumbnails, [:keep(4)]) == Feed { count: 4 }
 }
 
 test "a milder cut after a harsher one gives nothing back" {
-  expect after_cuts(:speaker, [:detail(:low), :detail(:medium)]).detail == :low
-  expect after_cuts(:speaker, [:rate(:low), :rate(:high)]).rate == :low
+  expect after_cuts(:speaker, [:detail(2), :detail(1)]).detail == 2
+  expect after_cuts(:speaker, [:rate(2), :rate(0)]).rate == 2
   expect after_cuts(:thumbnails, [:keep(0), :keep(4)]).count == 0
 }
 
 test "a stream that the meeting lacks isn't changed" {
-  expect after_cuts(:screen, [:detail(:low), :rate(:low), :keep(1)]) == team.screen
+  expect after_cuts(:screen, [:detail(2), :rate(2), :keep(1)]) == team.screen
 }

@@ -1,8 +1,9 @@
 // The plan that a new file starts with. Its costs are plausible, and not measured.
 import ./connections { Conditions }
-import ./costs { Costs, Kbps, PerLevel, StreamCosts }
+import ./costs { Costs, StreamCosts }
+import ./levels { Level, LevelNames }
 import ./plan { Caution, Meeting, Plan }
-import ./quality { Count, PerStream, Step }
+import ./quality { Count, PerStream, Step, Stream }
 
 pub const starting_plan = Plan {
   steps,
@@ -14,29 +15,50 @@ pub const starting_plan = Plan {
 
 // "Thumbnails to 15 fps" comes too late to do anything, so that there's a wasted step to find.
 const steps: List<Step> = [
-  Step { stream: :thumbnails, cut: :detail(:medium) },
-  Step { stream: :thumbnails, cut: :rate(:low) },
-  Step { stream: :screen, cut: :rate(:medium) },
-  Step { stream: :speaker, cut: :detail(:medium) },
-  Step { stream: :thumbnails, cut: :rate(:medium) },
-  Step { stream: :thumbnails, cut: :detail(:low) },
+  to_detail(:thumbnails, "180p"),
+  to_rate(:thumbnails, "7 fps"),
+  to_rate(:screen, "5 fps"),
+  to_detail(:speaker, "360p"),
+  to_rate(:thumbnails, "15 fps"),
+  to_detail(:thumbnails, "90p"),
   Step { stream: :thumbnails, cut: :keep(4) },
-  Step { stream: :speaker, cut: :rate(:medium) },
-  Step { stream: :screen, cut: :detail(:medium) },
+  to_rate(:speaker, "15 fps"),
+  to_detail(:screen, "720p"),
   Step { stream: :thumbnails, cut: :keep(0) },
-  Step { stream: :speaker, cut: :detail(:low) },
-  Step { stream: :screen, cut: :rate(:low) },
+  to_detail(:speaker, "180p"),
+  to_rate(:screen, "1 fps"),
   Step { stream: :speaker, cut: :keep(0) },
   Step { stream: :screen, cut: :keep(0) },
-  Step { stream: :voices, cut: :rate(:low) },
-  Step { stream: :voices, cut: :detail(:low) },
+  to_rate(:voices, "60 ms"),
+  to_detail(:voices, "muffled"),
 ]
 
+// The rate of a voice is named by how much sound each packet holds.
 const prices: Costs = PerStream {
-  voices: stream_costs([40, 38, 36], [22, 21, 20], [12, 11, 10], overhead: [16, 8, 6]),
-  speaker: stream_costs([1500, 1000, 650], [600, 400, 260], [200, 130, 90], overhead: [80, 50, 30]),
-  thumbnails: stream_costs([300, 200, 130], [150, 100, 65], [60, 40, 25], overhead: [16, 8, 4]),
-  screen: stream_costs([1800, 900, 300], [1000, 500, 160], [600, 300, 100], overhead: [60, 30, 10]),
+  voices: StreamCosts {
+    details: ["rich", "clear", "muffled"],
+    rates: ["20 ms", "40 ms", "60 ms"],
+    media: [[40, 38, 36], [22, 21, 20], [12, 11, 10]],
+    overhead: [16, 8, 6],
+  },
+  speaker: StreamCosts {
+    details: ["720p", "360p", "180p"],
+    rates: ["30 fps", "15 fps", "7 fps"],
+    media: [[1500, 1000, 650], [600, 400, 260], [200, 130, 90]],
+    overhead: [80, 50, 30],
+  },
+  thumbnails: StreamCosts {
+    details: ["270p", "180p", "90p"],
+    rates: ["30 fps", "15 fps", "7 fps"],
+    media: [[300, 200, 130], [150, 100, 65], [60, 40, 25]],
+    overhead: [16, 8, 4],
+  },
+  screen: StreamCosts {
+    details: ["1080p", "720p", "540p"],
+    rates: ["15 fps", "5 fps", "1 fps"],
+    media: [[1800, 900, 300], [1000, 500, 160], [600, 300, 100]],
+    overhead: [60, 30, 10],
+  },
 }
 
 const meetings: List<Meeting> = [
@@ -46,21 +68,16 @@ const meetings: List<Meeting> = [
   meeting("All hands", voices: 3, speaker: 1, thumbnails: 12, screen: 1),
 ]
 
-// Each array has a row of costs, from the highest rate to the lowest.
-fn stream_costs(
-  high: [Kbps; 3],
-  medium: [Kbps; 3],
-  low: [Kbps; 3],
-  overhead: [Kbps; 3],
-) -> StreamCosts {
-  StreamCosts {
-    media: PerLevel { high: by_rate(high), medium: by_rate(medium), low: by_rate(low) },
-    overhead: by_rate(overhead),
-  }
+fn to_detail(stream: Stream, name: Str) -> Step {
+  Step { stream, cut: :detail(level_in(prices.of(stream).details, name)) }
 }
 
-fn by_rate(row: [Kbps; 3]) -> PerLevel<Kbps> {
-  PerLevel { high: row[0], medium: row[1], low: row[2] }
+fn to_rate(stream: Stream, name: Str) -> Step {
+  Step { stream, cut: :rate(level_in(prices.of(stream).rates, name)) }
+}
+
+fn level_in(names: LevelNames, name: Str) -> Level {
+  Level(names.find(name) else panic("the sample has no {name}"))
 }
 
 fn meeting(name: Str, voices: Count, speaker: Count, thumbnails: Count, screen: Count) -> Meeting {

@@ -1,14 +1,16 @@
 import ./connections { Conditions, Connection }
 import ./driver { Driver, down, right }
+import ./fixtures { DrawnPlan }
 import ./plan { Caution }
-import ./quality { Level, PerStream, Step, Stream }
+import ./quality { PerStream, Step, Stream }
 import ./replay { Replay }
 import ./sample
 import ./words
 
 const sample_text = Saved(sample.starting_plan).to_json()
 
-test "any plan reads back as it was saved" (plan: Plan) {
+test "any plan reads back as it was saved" (drawn: DrawnPlan) {
+  plan = drawn.plan()
   read_back = Saved.from_json(Saved(plan).to_json())
   expect read_back.plan == plan and read_back.is_up_to_date()
 }
@@ -65,7 +67,8 @@ test "an app that follows the sample's thresholds does what was replayed" (
 }
 
 // Each speed is at or beside one of the plan's own thresholds.
-test "so does one that follows any plan's" (plan: Plan, choices: List<(u8, Bool, Bool)>) {
+test "so does one that follows any plan's" (drawn: DrawnPlan, choices: List<(u8, Bool, Bool)>) {
+  plan = drawn.plan()
   rungs = Saved(plan).thresholds[0].rungs
   speeds = choices.map(((choice, is_up, is_short)) => {
     near = rungs[choice % rungs.size]
@@ -88,7 +91,7 @@ test "after edits, each meeting's Replay and Thresholds pages show what would be
 
   rows = in_file.map(entry => {
     speeds = "{entry.down_below_kbps.with_commas()} {entry.up_at_kbps.with_commas()}"
-    "\n{entry.rung} {words.rung_name(plan.steps, entry.rung)} {speeds}"
+    "\n{entry.rung} {words.rung_name(plan, entry.rung)} {speeds}"
   })
 
   expect thresholds_screen.contains("Come back up at" + rows.join("") + "\n")
@@ -117,8 +120,8 @@ test "the Replay page counts the seconds in which an app that follows the file g
   for stream in Stream.all {
     plan.meetings[0].counts.of(stream) = if is_present.of(stream) { 1 } else { 0 }
     if is_free.of(stream) {
-      plan.costs.of(stream).media.high.high = 0
-      plan.costs.of(stream).overhead.high = 0
+      plan.costs.of(stream).media[0][0] = 0
+      plan.costs.of(stream).overhead[0] = 0
     }
   }
 

@@ -1,4 +1,5 @@
 import ./driver { Driver, left, screen_after }
+import ./fixtures { DrawnPlan }
 import ./plan { Meeting, Meetings, Name, Plan }
 import ./sample
 
@@ -24,8 +25,8 @@ test "no run of keys breaks the interface" (page: Page, choices: List<u8>) {
   }
 }
 
-test "any plan can be drawn at any size" (plan: Plan, page: Page, columns: u8, rows: u8) {
-  var driver = Driver.new(plan, (Int(columns), Int(rows)))
+test "any plan can be drawn at any size" (drawn: DrawnPlan, page: Page, columns: u8, rows: u8) {
+  var driver = Driver.new(drawn.plan(), (Int(columns), Int(rows)))
   driver.app.page = page
   _ = driver.render()
 }

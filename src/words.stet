@@ -1,9 +1,11 @@
 // How streams, qualities and steps are named for people.
 import unicode
 import extra/tui
+import ./costs { Costs, StreamCosts }
 import ./findings { Band }
-import ./plan { Meeting }
-import ./quality { Feed, Level, Step, Stream }
+import ./levels { Level, Side, is_taken }
+import ./plan { Meeting, Plan }
+import ./quality { Feed, Step, Stream }
 
 pub table stream_name(stream: Stream) -> Str {
   :voices     => "Voices"
@@ -12,36 +14,8 @@ pub table stream_name(stream: Stream) -> Str {
   :screen     => "Screen"
 }
 
-pub table detail_name(stream: Stream, level: Level) -> Str {
-  :voices     | :high   => "rich"
-  :voices     | :medium => "clear"
-  :voices     | :low    => "muffled"
-  :speaker    | :high   => "720p"
-  :speaker    | :medium => "360p"
-  :speaker    | :low    => "180p"
-  :thumbnails | :high   => "270p"
-  :thumbnails | :medium => "180p"
-  :thumbnails | :low    => "90p"
-  :screen     | :high   => "1080p"
-  :screen     | :medium => "720p"
-  :screen     | :low    => "540p"
-}
-
-// The rate of a voice is named by how much sound each packet holds. Longer packets add delay.
-pub table rate_name(stream: Stream, level: Level) -> Str {
-  :voices | :high   => "20 ms"
-  :voices | :medium => "40 ms"
-  :voices | :low    => "60 ms"
-  :screen | :high   => "15 fps"
-  :screen | :medium => "5 fps"
-  :screen | :low    => "1 fps"
-  _       | :high   => "30 fps"
-  _       | :medium => "15 fps"
-  _       | :low    => "7 fps"
-}
-
-pub fn feed(stream: Stream, received: Feed) -> Text {
-  quality = "{detail_name(stream, received.detail)} {rate_name(stream, received.rate)}"
+pub fn feed(costs: StreamCosts, received: Feed) -> Text {
+  quality = "{costs.details[received.detail]} {costs.rates[received.rate]}"
   match received.count {
     0 => "off"
     1 => quality
@@ -49,10 +23,10 @@ pub fn feed(stream: Stream, received: Feed) -> Text {
   }
 }
 
-pub fn step_name(step: Step) -> Text {
+pub fn step_name(costs: Costs, step: Step) -> Text {
   change: Text = match step.cut {
-    :detail(level) => "to {detail_name(step.stream, level)}"
-    :rate(level) => "to {rate_name(step.stream, level)}"
+    :detail(level) => "to {level_name(costs.of(step.stream), :detail, level)}"
+    :rate(level) => "to {level_name(costs.of(step.stream), :rate, level)}"
     :keep(0) => "off"
     :keep(most) => "at most {most}"
   }
@@ -60,9 +34,16 @@ pub fn step_name(step: Step) -> Text {
   "{stream_name(step.stream)} {change}"
 }
 
+// A stream can have a detail and a rate of the same name, and then this says which is meant.
+fn level_name(costs: StreamCosts, side: Side, level: Level) -> Text {
+  name = costs.names(side)[level]
+  others = costs.names(if side is :detail { :rate } else { :detail })
+  if is_taken(others, name) { "{name} ({side.name})" } else { name }
+}
+
 // A rung is named for the step that leads to it.
-pub fn rung_name(steps: [Step], rung: Size) -> Text {
-  if rung == 0 { "Full quality" } else { step_name(steps[rung - 1]) }
+pub fn rung_name(plan: Plan, rung: Size) -> Text {
+  if rung == 0 { "Full quality" } else { step_name(plan.costs, plan.steps[rung - 1]) }
 }
 
 pub fn speed(kbps: Int) -> Text { "{kbps.with_commas()} kbit/s" }
@@ -89,8 +70,3 @@ fn letters_and_digits(name: Str) -> List<Char> {
 pub fn marked(text: Str, is_selected: Bool) -> Text {
   if is_selected { "▸{text}" } else { " {text}" }
 }
-
-expect step_name(Step { stream: :speaker, cut: :detail(:low) }) == "Speaker to 180p"
-expect step_name(Step { stream: :screen, cut: :rate(:medium) }) == "Screen to 5 fps"
-expect step_name(Step { stream: :thumbnails, cut: :keep(4) }) == "Thumbnails at most 4"
-expect step_name(Step { stream: :voices, cut: :keep(0) }) == "Voices off"

@@ -15,11 +15,8 @@ pub fn show(edit app: App) {
   rungs = app.rungs()
   at_speed = "at {words.speed(app.speed)}"
   if first_fit(rungs, app.speed) is some(rung) {
-    meeting_picker.show(
-      edit app,
-      "{at_speed}: rung {rung}, {words.rung_name(app.plan.steps, rung)}",
-    )
-    picture.show(rungs[0].call, rungs[rung].call)
+    meeting_picker.show(edit app, "{at_speed}: rung {rung}, {words.rung_name(app.plan, rung)}")
+    picture.show(app.plan.costs, rungs[0].call, rungs[rung].call)
     ui.label("")
     bill(app.plan.costs, rungs[rung])
     headroom(rungs, rung, app.speed)

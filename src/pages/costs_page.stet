@@ -1,64 +1,108 @@
 // The cost of one copy of each stream at each quality.
+import unicode
 import extra/term_ui as ui
 import extra/tui { Run, Style }
 import ../app { App }
+import ../costs { Costs }
 import ../fields { Field }
-import ../quality { Level, Stream }
+import ../levels { Level }
+import ../quality { Stream }
 import ../sheet { Heading, Scrolling }
 import ../words
 
 // A stream has a line for each level of detail, and then one with none, for its overhead.
 data Line { stream: Stream, detail: Level? }
 
-const details: List<Level?> = [:high, :medium, :low, none]
+fn lines_of(costs: Costs) -> List<Line> {
+  var lines = List<Line>()
+  for stream in Stream.all {
+    for detail in 0..costs.of(stream).details.size {
+      lines.push(Line { stream, detail: Level(detail) })
+    }
 
-const lines: List<Line> =
-  Stream.all.flat_map(stream => details.map(detail => Line { stream, detail }))
+    lines.push(Line { stream, detail: none })
+  }
+
+  lines
+}
 
 const pinned = 2
 
-const headings = [
-  Heading { title: "Stream", align: :left },
-  Heading { title: "Detail", align: :left },
-  Heading { title: "Full rate" },
-  Heading { title: "Slower" },
-  Heading { title: "Slowest" },
-]
-
 pub fn show(edit app: App) {
-  rows = List.filled_by(lines.size, at => row(app, at))
-  scrolling = Scrolling { pinned, focus: pinned + app.cost_column }
-  app.cost_row = sheet.show(headings, rows, app.cost_row, scrolling)
+  lines = lines_of(app.plan.costs)
+  headings = headings_for(app.plan.costs)
+  rate_width = widest_rate(app.plan.costs)
+  rows = List.filled_by(lines.size, at => {
+    var cells = row(app, lines[at], at == app.cost_row, rate_width)
+    cells.grow_to(headings.size, Run { text: "" })
+    cells
+  })
+
+  scrolling = Scrolling { pinned, focus: min(pinned + app.cost_column, headings.size - 1) }
+  app.cost_row = sheet.show(headings, rows, min(app.cost_row, lines.size - 1), scrolling)
   ui.label("Each is in kbit/s, for one copy. The overhead is added to each copy that's sent.")
 
+  // The mark may have come from a stream that has more rates.
+  line = lines[app.cost_row]
+  rate_count = app.plan.costs.of(line.stream).rates.size
+  app.cost_column = min(app.cost_column, rate_count - 1)
+
   if ui.is_pressed(:enter, help: "change the marked cost") {
-    app.ask_for(lines[app.cost_row].field(Level.all[app.cost_column]))
+    app.ask_for(line.field(Level(app.cost_column)))
   }
 
   if ui.is_pressed(:left) and app.cost_column > 0 { app.cost_column -= 1 }
-  if ui.is_pressed(:right) and app.cost_column + 1 < Level.all.size { app.cost_column += 1 }
+  if ui.is_pressed(:right) and app.cost_column + 1 < rate_count { app.cost_column += 1 }
 }
 
 fn Line.field(self, rate: Level) -> Field {
   if @detail is some(detail) { :media(@stream, detail, rate) } else { :overhead(@stream, rate) }
 }
 
-fn row(app: App, at: Size) -> List<Run> {
-  Line { stream, detail } = lines[at]
-  var cells: List<Run> = [
-    Run {
-      text: if detail == :high { words.stream_name(stream) } else { "" },
-      style: Style { bold: true },
-    },
-    Run { text: if detail is some(level) { words.detail_name(stream, level) } else { "overhead" } },
+// Each stream has its own rates, so their names are in the cells.
+fn headings_for(costs: Costs) -> List<Heading> {
+  var headings: List<Heading> = [
+    Heading { title: "Stream", align: :left },
+    Heading { title: "Detail", align: :left },
+    Heading { title: "Full rate" },
   ]
 
-  for column, rate in Level.all {
-    is_selected = at == app.cost_row and column == app.cost_column
-    cost = words.marked(lines[at].field(rate).value_in(app.plan, app.meeting), is_selected)
+  var most = 0
+  for stream in Stream.all { most = max(most, costs.of(stream).rates.size) }
+  for rate in 1..most {
+    headings.push(Heading {
+      title: if rate > 1 and rate == most - 1 { "Slowest" } else { "Slower" },
+    })
+  }
+
+  headings
+}
+
+fn widest_rate(costs: Costs) -> Int {
+  var widest = 0
+  for stream in Stream.all {
+    for name in costs.of(stream).rates { widest = max(widest, unicode.display_width(name)) }
+  }
+
+  widest
+}
+
+fn row(app: App, line: Line, is_marked: Bool, rate_width: Int) -> List<Run> {
+  costs = app.plan.costs.of(line.stream)
+  var cells: List<Run> = [
+    Run {
+      text: if line.detail == 0 { words.stream_name(line.stream) } else { "" },
+      style: Style { bold: true },
+    },
+    Run { text: if line.detail is some(level) { costs.details[level] } else { "overhead" } },
+  ]
+
+  for rate, name in costs.rates {
+    is_selected = is_marked and rate == app.cost_column
+    cost = words.marked(line.field(Level(rate)).value_in(app.plan, app.meeting), is_selected)
     cells.push(Run {
-      text: "{cost.pad_start(8)} at {words.rate_name(stream, rate).pad_start(6)}",
-      style: Style { bold: is_selected, dim: detail is none and not is_selected },
+      text: "{cost.pad_start(8)} at {unicode.pad_start(name, rate_width)}",
+      style: Style { bold: is_selected, dim: line.detail is none and not is_selected },
     })
   }
 

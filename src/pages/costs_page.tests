@@ -18,12 +18,7 @@ test "each cell changes its own cost, and nothing else" {
   (stream, line, column) = (each(Stream.all), each(0..4), each(0..3))
   var expected = sample.starting_plan
   edit prices = expected.costs.of(stream)
-  edit by_rate = if line == 3 { prices.overhead } else { prices.media.at(Level.all[line]) }
-  match column {
-    0 => by_rate.high = 77
-    1 => by_rate.medium = 77
-    else => by_rate.low = 77
-  }
+  if line == 3 { prices.overhead[column] = 77 } else { prices.media[line][column] = 77 }
 
   var driver = Driver.new()
   _ = driver.press(

@@ -42,7 +42,7 @@ fn rows(plan: Plan) -> List<List<Run>> {
     verdict = if rung > 0 and is_useless[rung - 1] { "useless" } else { "" }
     labels: List<Run> = [
       Run { text: "{rung}", style: sheet.muted },
-      Run { text: words.rung_name(plan.steps, rung) },
+      Run { text: words.rung_name(plan, rung) },
       Run { text: verdict, style: sheet.warning },
     ]
 

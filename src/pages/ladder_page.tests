@@ -1,7 +1,7 @@
 import random
 import ../driver { Driver, down, end, escape, left, right, screen_after }
 import ../plan { Meeting }
-import ../quality { Cut, Level, Step, Stream }
+import ../quality { Cut, Step, Stream }
 import ../sample
 
 test "each rung has its total in every meeting, and a step that saves nothing is marked" {
@@ -22,7 +22,7 @@ test "the selected step is explained for the selected meeting" {
 
 test "a step that costs more is called out" {
   var plan = sample.starting_plan
-  plan.costs.speaker.media.medium.high = 1600
+  plan.costs.speaker.media[1][0] = 1600
   var driver = Driver.new(plan)
   screen = driver.press(down.repeat(4))
   expect screen.contains("▲ 1,736") and screen.contains("costs 100 kbit/s more")
@@ -33,7 +33,7 @@ test "a step that comes too late is told from one that lowers quality for nothin
     .contains("Team: this step does nothing, as the stream is already that low.")
 
   var plan = sample.starting_plan
-  plan.costs.speaker.media.medium.high = 1500
+  plan.costs.speaker.media[1][0] = 1500
   var driver = Driver.new(plan)
   screen = driver.press(down.repeat(4))
   expect screen.contains("4 Speaker to 360p = 1,636")
@@ -49,7 +49,7 @@ fn marked_useless(screen: Str) -> List<Int> {
 
 test "a step that only pays off lower down isn't useless, until that rung is gone" {
   var plan = sample.starting_plan
-  plan.costs.speaker.media.medium.high = 1500
+  plan.costs.speaker.media[1][0] = 1500
   var driver = Driver.new(plan)
   screen = driver.press(down.repeat(4))
   expect marked_useless(screen) == [5]
@@ -61,7 +61,7 @@ test "a step that only pays off lower down isn't useless, until that rung is gon
 
 test "a step that costs more can pay off lower down, in the meetings that have its stream" {
   var plan = sample.starting_plan
-  plan.costs.screen.media.high.medium = 1900
+  plan.costs.screen.media[0][1] = 1900
   var driver = Driver.new(plan)
   var screens = [driver.press(down.repeat(3))] + List.filled_by(3, _ => driver.press(right))
   for screen in screens {
@@ -81,8 +81,8 @@ test "the longest explanation can be read in 80 by 24, with its step still in vi
   plan.meetings[0].name = "Customer webinar, 10 people"
   plan.meetings[1].name = "Customer webinar, 50 people"
   plan.meetings[0].counts.speaker = 65535
-  plan.costs.speaker.media.medium.high = 4_294_967_295
-  plan.costs.speaker.media.high.medium = 4_294_967_295
+  plan.costs.speaker.media[1][0] = 4_294_967_295
+  plan.costs.speaker.media[0][1] = 4_294_967_295
   var driver = Driver.new(plan)
   screen = driver.press(down.repeat(24)).replace("\n", " ")
   expect screen.contains("24 Speaker to 360p ▲ 281,470,686,920,681")
@@ -91,14 +91,7 @@ test "the longest explanation can be read in 80 by 24, with its step still in vi
   expect screen.contains("The ladder never stops here, since a higher rung costs no more.")
 }
 
-const cuts: List<Cut> = [
-  :detail(:medium),
-  :detail(:low),
-  :rate(:medium),
-  :rate(:low),
-  :keep(1),
-  :keep(0),
-]
+const cuts: List<Cut> = [:detail(1), :detail(2), :rate(1), :rate(2), :keep(1), :keep(0)]
 
 // Five steps on two streams, one of which only some of the meetings have. There are few prices, so
 // that rungs often tie or cost more.
@@ -109,9 +102,9 @@ fn drawn_plan(edit rng: random.Rng) -> Plan {
     List.filled_by(5, _ => Step { stream: streams[rng.below(2)], cut: cuts[rng.below(cuts.size)] })
   for stream in streams {
     edit costs = plan.costs.of(stream)
-    for rate in Level.all {
-      costs.overhead.at(rate) = 0
-      for detail in Level.all { costs.media.at(detail).at(rate) = u32(rng.below(3)) }
+    for rate in 0..3 {
+      costs.overhead[rate] = 0
+      for detail in 0..3 { costs.media[detail][rate] = u32(rng.below(3)) }
     }
   }
 

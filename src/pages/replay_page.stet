@@ -66,7 +66,7 @@ fn moment(app: App, replayed: Replay) -> Text {
     ""
   }
 
-  "{time}: rung {rung}, {words.rung_name(app.plan.steps, rung)}{held}"
+  "{time}: rung {rung}, {words.rung_name(app.plan, rung)}{held}"
 }
 
 fn row(connection: Connection, replayed: Replay) -> List<Run> {

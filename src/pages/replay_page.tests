@@ -73,8 +73,8 @@ test "a rung with every stream off is dead air, and is still a rung that fits" {
 
 test "a voice that costs nothing isn't dead air" {
   var plan = sample.starting_plan
-  plan.costs.voices.media.low.low = 0
-  plan.costs.voices.overhead.low = 0
+  plan.costs.voices.media[2][2] = 0
+  plan.costs.voices.overhead[2] = 0
   var driver = Driver.new(plan)
   expect driver.app.rungs()[16].total == 0
   expect dead_air(driver.press("6")) == ["0 s", "0 s", "0 s", "0 s", "0 s"]

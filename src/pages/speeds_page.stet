@@ -2,6 +2,7 @@
 import extra/term_ui as ui
 import extra/tui { Run, Style }
 import ../app { App }
+import ../costs { Costs }
 import ../findings { Band, bands_of, most_waste, waste_at }
 import ../ladder { Rung }
 import ../quality { Call, Stream }
@@ -25,7 +26,8 @@ pub fn show(edit app: App) {
 
   // The row after the last band is for the speeds at which nothing fits.
   was_selected = bands.find_where(band => band.has(app.speed)) else bands.size
-  selected = sheet.show(headings, rows(rungs, bands), was_selected, Scrolling { pinned: 3 })
+  selected =
+    sheet.show(headings, rows(app.plan.costs, rungs, bands), was_selected, Scrolling { pinned: 3 })
   if selected != was_selected {
     app.speed = if selected < bands.size { bands[selected].total } else { 0 }
   }
@@ -33,7 +35,7 @@ pub fn show(edit app: App) {
   waste_chart(rungs)
 }
 
-fn rows(rungs: [Rung], bands: [Band]) -> List<List<Run>> {
+fn rows(costs: Costs, rungs: [Rung], bands: [Band]) -> List<List<Run>> {
   var rows = List<List<Run>>(), above = rungs[0].call
   for band in bands {
     call = rungs[band.rung].call
@@ -43,7 +45,9 @@ fn rows(rungs: [Rung], bands: [Band]) -> List<List<Run>> {
       Run { text: if band.worst_waste() is some(waste) { waste.with_commas() } else { "" } },
     ]
 
-    rows.push(numbers + Stream.all.map(stream => feed_cell(stream, rungs[0].call, above, call)))
+    rows.push(
+      numbers + Stream.all.map(stream => feed_cell(costs, stream, rungs[0].call, above, call))
+    )
     above = call
   }
 
@@ -56,10 +60,10 @@ fn rows(rungs: [Rung], bands: [Band]) -> List<List<Run>> {
 }
 
 // What has been given up since the band above stands out.
-fn feed_cell(stream: Stream, full: Call, above: Call, call: Call) -> Run {
+fn feed_cell(costs: Costs, stream: Stream, full: Call, above: Call, call: Call) -> Run {
   if full.of(stream).count == 0 { return Run { text: "–", style: sheet.muted } }
   style = if call.of(stream) != above.of(stream) { sheet.warning } else { Style {} }
-  Run { text: words.feed(stream, call.of(stream)), style }
+  Run { text: words.feed(costs.of(stream), call.of(stream)), style }
 }
 
 fn waste_chart(rungs: [Rung]) {

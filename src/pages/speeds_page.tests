@@ -1,6 +1,7 @@
 import ../driver { Driver, down, end, right, screen_after }
+import ../fixtures { listed_cut }
 import ../plan { Plan }
-import ../quality { Cut, Level, Step }
+import ../quality { Cut, Step }
 import ../sample
 
 test "each band of speeds says what's received, and the most that's wasted" {
@@ -27,11 +28,11 @@ test "a ladder with no steps has one band" {
 test "a step can save something and still leave the call dearer than full quality" {
   var plan = sample.starting_plan
   plan.steps = [
-    Step { stream: :speaker, cut: :detail(:medium) },
-    Step { stream: :speaker, cut: :rate(:medium) },
+    Step { stream: :speaker, cut: :detail(1) },
+    Step { stream: :speaker, cut: :rate(1) },
   ]
-  plan.costs.speaker.media.medium.high = 2000
-  plan.costs.speaker.media.medium.medium = 1600
+  plan.costs.speaker.media[1][0] = 2000
+  plan.costs.speaker.media[1][1] = 1600
   var driver = Driver.new(plan)
   expect driver.press("{down}{down}").contains("this step saves 430 kbit/s")
   expect driver.press("4").contains("No rung costs less than full quality")
@@ -45,7 +46,7 @@ test "a narrow screen says that columns are left out" {
 
 test "the chart of waste rises through a band, and is empty where there's no call" {
   var plan = Plan { ..sample.starting_plan, steps: [Step { stream: :speaker, cut: :keep(0) }] }
-  plan.costs.voices.media.high.high = 1564  // The voice is then half of the total.
+  plan.costs.voices.media[0][0] = 1564  // The voice is then half of the total.
   var driver = Driver.new(plan, (48, 24))
   _ = driver.press("4")
   expect driver.render().text().lines()[18..21] == [
@@ -60,12 +61,13 @@ type Cuts = List<Cut> where it.size <= 4
 
 // A meeting that has nothing but a speaker, with no overhead.
 fn speaker_plan(cuts: [Cut], prices: [Price; 9]) -> Plan {
-  var plan = Plan { ..sample.starting_plan, steps: cuts.map(cut => Step { stream: :speaker, cut }) }
+  var plan = sample.starting_plan
+  plan.steps = cuts.map(cut => Step { stream: :speaker, cut: listed_cut(plan.costs.speaker, cut) })
   plan.meetings[0].counts.voices = 0
-  for rate in Level.all {
-    plan.costs.speaker.overhead.at(rate) = 0
-    for detail in Level.all {
-      plan.costs.speaker.media.at(detail).at(rate) = prices[3 * Int(detail) + Int(rate)]
+  for rate in 0..3 {
+    plan.costs.speaker.overhead[rate] = 0
+    for detail in 0..3 {
+      plan.costs.speaker.media[detail][rate] = prices[3 * detail + rate]
     }
   }
 

@@ -19,7 +19,7 @@ pub fn show(edit app: App) {
   rows = thresholds_for(app.rungs(), app.plan.caution.margin_percent).map(threshold => {
     cells: List<Run> = [
       Run { text: "{threshold.rung}", style: sheet.muted },
-      Run { text: words.rung_name(app.plan.steps, threshold.rung) },
+      Run { text: words.rung_name(app.plan, threshold.rung) },
       Run { text: threshold.down_below.with_commas() },
       Run { text: threshold.up_at.with_commas() },
     ]
