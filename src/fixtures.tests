@@ -3,10 +3,9 @@ import json
 import ./connections { Conditions }
 import ./costs { Kbps, StreamCosts, Total }
 import ./ladder { Rung }
-import ./levels { Level, Side }
+import ./levels { Level, LevelName, LevelNames, Side, is_taken }
 import ./plan { Caution, Meetings, Plan }
 import ./quality { Cut, PerStream, Step, Stream, full_quality }
-import ./sample
 
 // The sample, as the program saved it when every level was high, medium or low.
 pub const old_sample: Text = json.pretty(old_sample_lines.utf8_lossy()) + "\n"
@@ -28,11 +27,19 @@ pub data DrawnPlan {
   conditions: Conditions,
 }
 
-pub data DrawnCosts { media: [[Kbps; 8]; 8], overhead: [Kbps; 8] }
+// A list has one level more than its `last`.
+pub data DrawnNames { last: Level, names: List<Text> }
+
+pub data DrawnCosts {
+  details: DrawnNames,
+  rates: DrawnNames,
+  media: [[Kbps; 8]; 8],
+  overhead: [Kbps; 8],
+}
 
 pub fn DrawnPlan.plan(self) -> Plan {
-  costs = @costs.map((stream, drawn) => {
-    StreamCosts { details, rates, .. } = sample.starting_plan.costs.of(stream)
+  costs = @costs.map((_, drawn) => {
+    (details, rates) = (drawn.details.list(), drawn.rates.list())
     StreamCosts {
       details,
       rates,
@@ -43,6 +50,27 @@ pub fn DrawnPlan.plan(self) -> Plan {
 
   steps = @steps.map(step => Step { ..step, cut: listed_cut(costs.of(step.stream), step.cut) })
   Plan { steps, costs, meetings: @meetings, caution: @caution, conditions: @conditions }
+}
+
+// These make up for drawn names that can't be used. Each could be mistaken for something else.
+const spare_names: List<Text> = [
+  "low",
+  "high",
+  "a\"b\\",
+  "overhead",
+  "高清高清高",
+  " 360p",
+  "e\u{301}",
+  "0",
+]
+
+fn DrawnNames.list(self) -> LevelNames {
+  var names = List<LevelName>()
+  for text in @names + spare_names {
+    if LevelName.of(text) is some(name) and not is_taken(names, name) { names.push(name) }
+  }
+
+  copy names[..@last + 1]
 }
 
 // Brings a drawn cut's level within its list.

@@ -1,9 +1,11 @@
 // These tests run the real main on a simulated machine.
+import json
 import extra/tui
 import server/scenarios {
   HostProcess, becomes_true, main_host, read_file, run_command, start_command, write_file,
 }
 import ./driver { down, escape }
+import ./fixtures { old_sample }
 import ./plan { Plan }
 import ./sample
 import ./saved { Saved }
@@ -29,6 +31,18 @@ fn start() -> HostProcess {
 fn saved_plan() -> Plan? { Saved.from_json(try read_file("plan.json")).plan }
 
 fn saved_margin() -> u8? { saved_plan()?.caution.margin_percent }
+
+// What a calling app reads for one of One-to-one's rungs: its two thresholds, and its speaker.
+fn saved_speaker(rung: Int) -> (Int, Int, Text) {
+  file = json.parse(read_file("plan.json") else panic("nothing was saved"))
+  rungs = file.at("thresholds").item(0).at("rungs").items().list()
+  found = rungs.first_where(each => each.at("rung").as_int() == rung) else panic("no such rung")
+  (
+    found.at("down_below_kbps").int(),
+    found.at("up_at_kbps").int(),
+    found.at("receives").at("speaker").json(),
+  )
+}
 
 test "what's saved comes back in the next run" with scenarios {
   scenarios.run(main, autostart: false, () => {
@@ -251,6 +265,40 @@ test "out-of-date thresholds are unsaved until a save, whatever is undone" with 
     expect not screen(second).contains("don't match") and not screen(second).contains("unsaved")
     second.type_text("q")
     expect second.wait_for_exit(5s) == 0
+  })
+}
+
+test "an old file opens unsaved with a notice, and only a save rewrites it" with scenarios {
+  scenarios.run(main, autostart: false, () => {
+    write_file("plan.json", old_sample)
+    first = start()
+    press(first, "", "The next save writes the levels' names in place of high, medium and low.")
+    expect screen(first).contains("unsaved") and not screen(first).contains("out of date")
+    press(first, "7", "Speaker to 360p")
+    expect screen(first).contains("unsaved")
+    press(first, "q", "Save your changes?")
+    first.type_text("d")
+    expect first.wait_for_exit(5s) == 0 and read_file("plan.json") == old_sample
+
+    second = start()
+    press(second, "s", "Saved")
+    second.type_text("q")
+    expect second.wait_for_exit(5s) == 0
+    expect saved_speaker(rung: 8) == (506, 582, `{"count":1,"detail":"360p","rate":"15 fps"}`)
+
+    third = start()
+    expect not screen(third).contains("next save") and not screen(third).contains("unsaved")
+    third.type_text("q")
+    expect third.wait_for_exit(5s) == 0
+  })
+}
+
+test "an old file's notice also says if its thresholds were out of date" with scenarios {
+  scenarios.run(main, autostart: false, () => {
+    write_file("plan.json", old_sample.replace(`"high": 1500`, `"high": 1400`))
+    program = start()
+    press(program, "", "The plan is unsaved until then. The thresholds are out of date too.")
+    expect screen(program).contains("in place of high, medium and low")
   })
 }
 

@@ -1,5 +1,4 @@
-// The form that files have had from the start, in which every level is high, medium or low. It has
-// types of its own, so that the plan's can change while these stay as they are.
+// The form that files had when every level was high, medium or low. It's only read.
 import json { Json }
 import ./connections { Conditions }
 import ./costs { Kbps, StreamCosts, Total }
@@ -35,7 +34,7 @@ pub data OldRung {
 
 pub data OldFeed { count: Count, detail: OldLevel = :high, rate: OldLevel = :high }
 
-// What the pages have called high, medium and low.
+// What the pages called high, medium and low.
 const detail_names: PerStream<LevelNames> = PerStream {
   voices: ["rich", "clear", "muffled"],
   speaker: ["720p", "360p", "180p"],
@@ -48,6 +47,14 @@ const rate_names: PerStream<LevelNames> = PerStream {
   speaker: ["30 fps", "15 fps", "7 fps"],
   thumbnails: ["30 fps", "15 fps", "7 fps"],
   screen: ["15 fps", "5 fps", "1 fps"],
+}
+
+// Such a file has no lists of levels, and has costs for "high". It may still be damaged.
+pub fn is_in_old_form(contents: [u8]) -> Bool {
+  file = json.parse(contents) catch _ { return false }
+  costs = Stream.all.map(stream => file.at("plan").at("costs").at(stream.name))
+  costs.all(each => each.get("details") is none and each.get("rates") is none)
+    and costs.any(each => each.at("overhead").at("high").has_value())
 }
 
 pub fn OldFile.to_saved(self) -> Saved {
@@ -63,6 +70,7 @@ pub fn OldFile.to_saved(self) -> Saved {
       meeting: entry.meeting,
       rungs: entry.rungs.map(rung => rung.to_rung()),
     }),
+    is_old: true,
   }
 }
 
@@ -99,56 +107,6 @@ fn OldRung.to_rung(self) -> SavedRung {
       count: feed.count,
       detail: feed.detail.to_level(),
       rate: feed.rate.to_level(),
-    }),
-  }
-}
-
-pub fn OldFile.new(saved: Saved) -> OldFile {
-  plan = saved.plan
-  OldFile {
-    plan: OldPlan {
-      steps: plan.steps.map(step => OldStep(step)),
-      costs: plan.costs.map((_, costs) => OldCosts {
-        media: per_level(costs.media.map(row => per_level(row))),
-        overhead: per_level(costs.overhead),
-      }),
-      meetings: plan.meetings,
-      caution: plan.caution,
-      conditions: plan.conditions,
-    },
-    thresholds: saved.thresholds.map(entry => OldThresholds {
-      meeting: entry.meeting,
-      rungs: entry.rungs.map(rung => OldRung(rung)),
-    }),
-  }
-}
-
-fn per_level<T: Copy>(items: [T]) -> PerLevel<T> {
-  PerLevel { high: items[0], medium: items[1], low: items[2] }
-}
-
-fn old_level(level: Level) -> OldLevel { OldLevel.all[Int(level)] }
-
-fn OldStep.new(step: Step) -> OldStep {
-  OldStep {
-    stream: step.stream,
-    cut: match step.cut {
-      :detail(level) => :detail(old_level(level))
-      :rate(level) => :rate(old_level(level))
-      :keep(most) => :keep(most)
-    },
-  }
-}
-
-fn OldRung.new(saved: SavedRung) -> OldRung {
-  OldRung {
-    rung: saved.rung,
-    down_below_kbps: saved.down_below_kbps,
-    up_at_kbps: saved.up_at_kbps,
-    receives: saved.receives.map((_, feed) => OldFeed {
-      count: feed.count,
-      detail: old_level(feed.detail),
-      rate: old_level(feed.rate),
     }),
   }
 }

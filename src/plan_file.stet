@@ -33,12 +33,19 @@ fn app_for(bytes: [u8]) -> App {
   }
 
   found = Saved.from_json(bytes)
-  if found.is_up_to_date() { return App(found.plan) }
-  App {
-    plan: found.plan,
-    kept_plan: none,
-    notice: "The file's thresholds don't match its plan. Press s to bring them up to date.",
+  notice = reason_to_save(found) else return App(found.plan)
+  App { plan: found.plan, kept_plan: none, notice }
+}
+
+fn reason_to_save(found: Saved) -> Text? {
+  if found.is_old {
+    also = if found.is_up_to_date() { "" } else { " The thresholds are out of date too." }
+    return "The next save writes the levels' names in place of high, medium and low.\n"
+      + "The plan is unsaved until then.{also}"
   }
+
+  if found.is_up_to_date() { return none }
+  "The file's thresholds don't match its plan. Press s to bring them up to date."
 }
 
 pub fn PlanFile.save(edit self, edit app: App, request: SaveRequest) {

@@ -3,15 +3,18 @@
 part calling_app
 
 import json
+import system
 import ./costs { Total, exact_total }
 import ./ladder { Rung, rungs_for }
-import ./old_file { OldFile }
+import ./named_file { NamedFile }
+import ./old_file { OldFile, is_in_old_form }
 import ./plan { Meeting, Percent, Plan }
 import ./quality { Call }
 import ./thresholds { Threshold, are_thresholds_of, thresholds_for }
 
-// A file that's written by hand can leave the thresholds out.
-pub data Saved { plan: Plan, thresholds: List<MeetingThresholds> = [] }
+// What a file means. `is_old` says that it was read from one that has high, medium and low in place
+// of the levels' names.
+pub data Saved { plan: Plan, thresholds: List<MeetingThresholds> = [], is_old: Bool = false }
 
 pub data MeetingThresholds { meeting: Text, rungs: List<SavedRung> }
 
@@ -19,7 +22,7 @@ pub data MeetingThresholds { meeting: Text, rungs: List<SavedRung> }
 pub data SavedRung { rung: Size, down_below_kbps: Total, up_at_kbps: Int, receives: Call }
 
 pub fn Saved.new(plan: Plan) -> Saved {
-  claim result.plan == plan
+  claim result.plan == plan and not result.is_old
   claim result.thresholds.size == plan.meetings.size
   claim every at, meeting in plan.meetings {
     result.thresholds[at].meeting == meeting.name
@@ -73,13 +76,27 @@ fn meeting_thresholds(plan: Plan, meeting: Meeting) -> MeetingThresholds {
 }
 
 // A plan that was edited outside the program may no longer match its thresholds.
-pub fn Saved.is_up_to_date(self) -> Bool { self == Saved(@plan) }
+pub fn Saved.is_up_to_date(self) -> Bool { @thresholds == Saved(@plan).thresholds }
 
-pub fn Saved.to_json(self) -> Text { json.pretty(json.encode(OldFile(self))) + "\n" }
+pub fn Saved.to_json(self) -> Text { json.pretty(json.encode(NamedFile(self))) + "\n" }
 
 // A name that this version doesn't know is refused, since the next save would erase it.
-pub fn Saved.from_json(contents: [u8]) -> Saved { json.decode_saved<OldFile>(contents).to_saved() }
+pub fn Saved.from_json(contents: [u8]) -> Saved {
+  file = json.decode_saved<NamedFile>(contents) catch e {
+    if is_in_old_form(contents) { return json.decode_saved<OldFile>(contents).to_saved() }
 
-pub proof fn reads_back(saved: Saved) { claim json.means_as_saved(saved.to_json(), OldFile(saved)) }
+    // The library's own message would hide the levels' names in the path.
+    path = system.unquoted_line(e.path)
+    fail e.with_logged_path(path)
+  }
 
-pub proof fn comes_back_as_it_was(saved: Saved) { claim Saved.from_json(saved.to_json()) == saved }
+  file.to_saved()
+}
+
+pub proof fn reads_back(saved: Saved) {
+  claim json.means_as_saved(saved.to_json(), NamedFile(saved))
+}
+
+pub proof fn comes_back_as_it_was(saved: Saved) {
+  claim Saved.from_json(saved.to_json()) == Saved { ..saved, is_old: false }
+}

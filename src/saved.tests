@@ -19,7 +19,7 @@ test "a plan that breaks a rule is refused" {
   (was, now) = each(
     (`"Team"`, `"Lecture"`),
     (`"Team"`, `" "`),
-    (`"high": 1500`, `"high": -1`),
+    (`"30 fps": 1500`, `"30 fps": -1`),
     (`"thumbnails": 12`, `"thumbnails": 65536`),
     (`"seed": 1`, `"seed": 1, "colour": 2`),
     (`"stream": "screen"`, `"stream": "chat"`),
@@ -28,7 +28,8 @@ test "a plan that breaks a rule is refused" {
 }
 
 test "thresholds go out of date when a cost is edited by hand" {
-  expect not Saved.from_json(sample_text.replace(`"high": 1500`, `"high": 1400`)).is_up_to_date()
+  expect not Saved.from_json(sample_text.replace(`"30 fps": 1500`, `"30 fps": 1400`))
+    .is_up_to_date()
 }
 
 // What a calling app would do with the file, written from README.md's words.
