@@ -3,6 +3,8 @@ import ./connections
 import ./costs { Total, max_total }
 import ./fields { Field, parse_number }
 import ./ladder { Rung, rungs_for }
+import ./level_edits { Place, steps_naming, with_swap, without_level }
+import ./levels { Level, max_levels }
 import ./plan { Meeting, Plan }
 import ./quality { Step }
 
@@ -19,7 +21,13 @@ pub table Page | title: Str {
 // `overwrites` replaces the file even if something else has changed it.
 pub data SaveRequest { overwrites: Bool = false, then_quits: Bool = false }
 
-pub type Dialog = new_step(selected: Size) | entry(Field) | speed | unsaved | overwrite(SaveRequest)
+pub type Dialog =
+  | new_step(selected: Size)
+  | entry(Field)
+  | remove_level(Place)
+  | speed
+  | unsaved
+  | overwrite(SaveRequest)
 
 pub data App {
   plan: Plan,
@@ -144,6 +152,44 @@ pub fn App.remove_meeting(edit self) {
   @change(plan => { _ = plan.meetings.remove(at) })
 }
 
+pub fn App.ask_to_copy_level(edit self, place: Place) {
+  if place.list_in(@plan).size == max_levels {
+    return @notice.add("A stream can have at most {max_levels} {place.side.name}s.")
+  }
+
+  @ask_for(:name_of_level_copy(place))
+}
+
+// Swaps a level with the one above (-1) or below (1), and keeps it marked.
+pub fn App.move_level(edit self, place: Place, by: Int) {
+  to = Int(place.level) + by
+  if not 0 <= to < place.list_in(@plan).size { return }
+  @change(plan => plan = with_swap(plan, place, Level(to)))
+  @move_mark(place, by)
+}
+
+pub fn App.ask_to_remove_level(edit self, place: Place) {
+  if place.list_in(@plan).size == 1 {
+    return @notice.add("A stream has to have at least one {place.side.name}.")
+  }
+
+  if steps_naming(@plan, place) > 0 { @dialog = :remove_level(place) } else { @remove_level(place) }
+}
+
+pub fn App.remove_level(edit self, place: Place) {
+  @dialog = none
+  @change(plan => plan = without_level(plan, place))
+  if place.level == place.list_in(@plan).size { @move_mark(place, -1) }
+}
+
+// Keeps the Costs page's mark on a level that's now this much further down its list.
+fn App.move_mark(edit self, place: Place, by: Int) {
+  match place.side {
+    :detail => @cost_row += by
+    :rate => @cost_column += by
+  }
+}
+
 // After the largest seed comes 0.
 pub fn App.next_seed(edit self) {
   @change(plan => plan.conditions.seed = plan.conditions.seed +% 1)
@@ -159,6 +205,7 @@ pub fn App.enter(edit self, field: Field, typed: Str) {
   meeting = @meeting
   @change(plan => field.set(edit plan, meeting, typed))
   if field is :name_of_copy { @meeting += 1 }
+  if field is :name_of_level_copy(place) { @move_mark(place, 1) }
 }
 
 pub fn App.ask_for_speed(edit self) {

@@ -1,8 +1,9 @@
 // The questions that open over a page.
 import extra/term_ui as ui
 import ./app { App, SaveRequest }
-import ./costs { StreamCosts }
+import ./costs { Costs, StreamCosts }
 import ./fields { Refused }
+import ./level_edits { Place, steps_naming }
 import ./levels { Level }
 import ./quality { Count, Cut, Step, Stream }
 import ./sheet
@@ -14,6 +15,7 @@ pub fn show(edit app: App) {
     some(:unsaved) => unsaved(edit app)
     some(:overwrite(request)) => overwrite(edit app, request)
     some(:new_step(selected)) => new_step(edit app, selected)
+    some(:remove_level(place)) => remove_level(edit app, place)
     some(:entry(field)) => {
       title = field.title(app.plan.costs)
       ask(
@@ -35,6 +37,10 @@ pub fn show(edit app: App) {
   }
 }
 
+pub fn offered_steps(costs: Costs) -> List<Step> {
+  Stream.all.flat_map(stream => steps_for(stream, costs.of(stream)))
+}
+
 fn steps_for(stream: Stream, costs: StreamCosts) -> List<Step> {
   var cuts = List<Cut>()
   for level in 1..costs.details.size { cuts.push(:detail(Level(level))) }
@@ -51,11 +57,11 @@ fn steps_for(stream: Stream, costs: StreamCosts) -> List<Step> {
 }
 
 fn new_step(edit app: App, was_selected: Size) {
-  offered_steps = Stream.all.flat_map(stream => steps_for(stream, app.plan.costs.of(stream)))
+  offered = offered_steps(app.plan.costs)
   title = "Add a step below rung {app.rung}"
   ui.dialog("new step", title, width: :fixed(56), height: :percent(80), () => {
-    selected = ui.list("steps", offered_steps.size, was_selected, at => {
-      step = offered_steps[at]
+    selected = ui.list("steps", offered.size, was_selected, at => {
+      step = offered[at]
       ui.label(
         words.step_name(app.plan.costs, step)
           + if app.plan.steps.has(step) { "  (in the ladder)" } else { "" }
@@ -65,7 +71,7 @@ fn new_step(edit app: App, was_selected: Size) {
     app.dialog = :new_step(selected)
 
     if ui.is_pressed(:enter, help: "add") {
-      app.add_step(offered_steps[selected])
+      app.add_step(offered[selected])
       app.dialog = none
     }
 
@@ -87,6 +93,17 @@ fn ask(edit app: App, title: Str, current: Str, accept: fn(edit App, Str) fails 
     }
 
     ui.label(app.notice, style: sheet.warning)
+    cancel_key(edit app)
+  })
+}
+
+fn remove_level(edit app: App, place: Place) {
+  title = "Remove {words.level(app.plan.costs, place)}?"
+  steps =
+    Int(steps_naming(app.plan, place)).with_noun("step names it, and goes", "steps name it, and go")
+  ui.dialog("remove level", title, () => {
+    ui.text("{steps} too.")
+    if ui.is_pressed(:char('y'), help: "remove") { app.remove_level(place) }
     cancel_key(edit app)
   })
 }

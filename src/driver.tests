@@ -2,14 +2,17 @@
 import extra/term_ui as ui
 import extra/tui { Frame }
 import ./app { App }
+import ./dialogs
 import ./plan { Plan }
 import ./sample
 import ./view
+import ./words
 
 pub const up = "\x1b[A"
 pub const down = "\x1b[B"
 pub const right = "\x1b[C"
 pub const left = "\x1b[D"
+pub const home = "\x1b[H"
 pub const end = "\x1b[F"
 pub const escape = "\x1b"
 
@@ -28,6 +31,17 @@ pub fn Driver.render(edit self) -> Frame {
 pub fn Driver.press(edit self, keys: Str) -> Text {
   @session.send_keys(keys, uses_alt: false)
   @render().text().lines().map(line => line.words().list().join(" ")).join("\n")
+}
+
+// Adds a step from the list, below a rung of the Ladder page.
+pub fn Driver.add_step(edit self, name: Str, below: Size) -> Text {
+  _ = @press("1{home}{down.repeat(below)}")
+  offered = @offered_steps()
+  @press("a{down.repeat(offered.find(name) else panic("{name} isn't offered"))}\r")
+}
+
+pub fn Driver.offered_steps(self) -> List<Text> {
+  dialogs.offered_steps(@app.plan.costs).map(step => words.step_name(@app.plan.costs, step))
 }
 
 pub fn screen_after(keys: Str) -> Text {

@@ -1,7 +1,8 @@
 // The parts of a plan that are entered by typing, and what each one accepts.
 import unicode
 import ./costs { Costs, Kbps }
-import ./levels { Level, is_same_name }
+import ./level_edits { Place, with_copy, with_name }
+import ./levels { Level, LevelName, flaw_in_name, is_same_name, is_taken }
 import ./plan { Meeting, Name, Plan }
 import ./quality { Count, Stream }
 import ./words
@@ -9,6 +10,8 @@ import ./words
 pub type Field =
   | media(Stream, detail: Level, rate: Level)
   | overhead(Stream, rate: Level)
+  | level_name(Place)
+  | name_of_level_copy(Place)
   | margin
   | wait
   | peak
@@ -24,6 +27,8 @@ pub fn Field.title(self, costs: Costs) -> Text {
     :media(stream, detail, rate) =>
       cost_title(costs, stream, costs.of(stream).details[detail], rate)
     :overhead(stream, rate) => cost_title(costs, stream, "overhead", rate)
+    :level_name(place) => "A new name for {words.level(costs, place)}"
+    :name_of_level_copy(place) => "A name for the copy of {words.level(costs, place)}"
     :margin => "Margin for stepping up, in percent"
     :wait => "Wait before stepping up, in seconds"
     :peak => "Peak speed of the made-up connections, in kbit/s"
@@ -46,7 +51,8 @@ pub fn Field.value_in(self, plan: Plan, meeting: Size) -> Text {
     :peak => plan.conditions.peak_kbps
     :count(stream) => plan.meetings[meeting].counts.of(stream)
     :name => return plan.meetings[meeting].name
-    :name_of_copy => return ""
+    :level_name(place) => return place.name_in(plan)
+    :name_of_copy | :name_of_level_copy(_) => return ""
   }
 
   value.with_commas()
@@ -61,6 +67,14 @@ pub fn Field.set(self, edit plan: Plan, meeting: Size, typed: Str) {
       plan.costs.of(stream).media[detail][rate] = parse_kbps(typed)
     }
     :overhead(stream, rate) => plan.costs.of(stream).overhead[rate] = parse_kbps(typed)
+    :level_name(place) => {
+      names = place.list_in(plan)
+      others = names[..place.level] + names[place.level + 1..]
+      plan = with_name(plan, place, unused_level_name(others, place, typed))
+    }
+    :name_of_level_copy(place) => {
+      plan = with_copy(plan, place, unused_level_name(place.list_in(plan), place, typed))
+    }
     :margin => plan.caution.margin_percent = u8(parse_number(typed, u8.max_value()))
     :wait => plan.caution.wait_seconds = u8(parse_number(typed, u8.max_value()))
     :peak => plan.conditions.peak_kbps = parse_kbps(typed)
@@ -85,6 +99,16 @@ fn unused_name(others: [Meeting], typed: Str) -> Name {
   }
 
   name
+}
+
+fn unused_level_name(others: [LevelName], place: Place, typed: Str) -> LevelName {
+  name = unicode.trim(typed)
+  if flaw_in_name(name) is some(flaw) { fail Refused { reason: "A name {flaw.rule}." } }
+  if is_taken(others, name) {
+    fail Refused { reason: "There's already a {place.side.name} with that name." }
+  }
+
+  copy name
 }
 
 fn parse_kbps(typed: Str) -> Kbps { Kbps(parse_number(typed, u32.max_value())) }

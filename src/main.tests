@@ -268,6 +268,50 @@ test "out-of-date thresholds are unsaved until a save, whatever is undone" with 
   })
 }
 
+test "a level that's added is saved by name, with its thresholds" with scenarios {
+  scenarios.run(main, autostart: false, () => {
+    program = start()
+    press(program, "2{down.repeat(4)}a540p\r\r1000\r1{down.repeat(3)}a", "Add a step")
+    press(program, "{down.repeat(7)}\r", "4 Speaker to 540p")
+    press(program, "s", "Saved")
+    expect saved_speaker(rung: 4) == (1136, 1307, `{"count":1,"detail":"540p","rate":"30 fps"}`)
+  })
+}
+
+test "undoing a level's removal gets back to the plan that was saved" with scenarios {
+  scenarios.run(main, autostart: false, () => {
+    program = start()
+    press(program, "s", "Saved")
+    press(program, "2{down.repeat(5)}x", "1 step names it")
+    press(program, "y", "unsaved")
+    press(program, "u1", "Speaker to 360p")
+    expect not screen(program).contains("unsaved")
+  })
+}
+
+test "levels named low and high come back, and a step to an unknown one is refused" with scenarios {
+  scenarios.run(main, autostart: false, () => {
+    first = start()
+    ladder = screen(first).lines()[2..20].map(line => line.words().list().join(" "))
+    press(first, "2{down.repeat(4)}rlow\r{down}{down}rhigh\rs", "Saved")
+    first.type_text("q")
+    expect first.wait_for_exit(5s) == 0
+
+    second = start()
+    expect screen(second).contains("q quit") and not screen(second).contains("unsaved")
+    expect screen(second).lines()[2..20].map(line => line.words().list().join(" "))
+      == ladder.map(line => line.replace("11 Speaker to 180p", "11 Speaker to high"))
+    second.type_text("q")
+    expect second.wait_for_exit(5s) == 0
+
+    contents = read_file("plan.json") else panic("nothing was saved")
+    (above, below) = contents.cut_text(`"detail": "high"`)
+    write_file("plan.json", above + `"detail": "480p"` + (below else panic("there's no such step")))
+    refused = run_command("plan.json")
+    expect refused.exit_code == 1 and refused.stderr.contains(`speaker: a step names "480p"`)
+  })
+}
+
 test "an old file opens unsaved with a notice, and only a save rewrites it" with scenarios {
   scenarios.run(main, autostart: false, () => {
     write_file("plan.json", old_sample)

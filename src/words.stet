@@ -3,6 +3,7 @@ import unicode
 import extra/tui
 import ./costs { Costs, StreamCosts }
 import ./findings { Band }
+import ./level_edits { Place }
 import ./levels { Level, Side, is_taken }
 import ./plan { Meeting, Plan }
 import ./quality { Feed, Step, Stream }
@@ -25,8 +26,8 @@ pub fn feed(costs: StreamCosts, received: Feed) -> Text {
 
 pub fn step_name(costs: Costs, step: Step) -> Text {
   change: Text = match step.cut {
-    :detail(level) => "to {level_name(costs.of(step.stream), :detail, level)}"
-    :rate(level) => "to {level_name(costs.of(step.stream), :rate, level)}"
+    :detail(at) => "to {level_name(costs.of(step.stream), :detail, at)}"
+    :rate(at) => "to {level_name(costs.of(step.stream), :rate, at)}"
     :keep(0) => "off"
     :keep(most) => "at most {most}"
   }
@@ -35,10 +36,17 @@ pub fn step_name(costs: Costs, step: Step) -> Text {
 }
 
 // A stream can have a detail and a rate of the same name, and then this says which is meant.
-fn level_name(costs: StreamCosts, side: Side, level: Level) -> Text {
-  name = costs.names(side)[level]
+fn level_name(costs: StreamCosts, side: Side, at: Level) -> Text {
+  name = costs.names(side)[at]
   others = costs.names(if side is :detail { :rate } else { :detail })
   if is_taken(others, name) { "{name} ({side.name})" } else { name }
+}
+
+// As in "Speaker's detail 720p".
+pub fn level(costs: Costs, place: Place) -> Text {
+  owner = stream_name(place.stream)
+  possessive = if owner.ends_with("s") { "'" } else { "'s" }
+  "{owner}{possessive} {place.side.name} {costs.of(place.stream).names(place.side)[place.level]}"
 }
 
 // A rung is named for the step that leads to it.
