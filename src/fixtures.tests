@@ -6,6 +6,7 @@ import ./ladder { Rung }
 import ./levels { Level, LevelName, LevelNames, Side, is_taken }
 import ./plan { Caution, Meetings, Plan }
 import ./quality { Cut, PerStream, Step, Stream, full_quality }
+import ./sample
 
 // The sample, as the program saved it when every level was high, medium or low.
 pub const old_sample: Text = json.pretty(old_sample_lines.utf8_lossy()) + "\n"
@@ -84,4 +85,20 @@ pub fn listed_cut(costs: StreamCosts, cut: Cut) -> Cut {
 
 pub fn listed(plan: Plan, stream: Stream, side: Side, level: Level) -> Level {
   Level(level % plan.costs.of(stream).names(side).size)
+}
+
+// The sample with eight details and eight rates for every stream, each with its own name of ten
+// columns, such as "d3 speaker" or "r3 高清高1". No two costs are the same.
+pub fn plan_with_full_lists() -> Plan {
+  costs = sample.starting_plan.costs.map((stream, _) => {
+    cost_at = 72 * Int(stream)
+    StreamCosts {
+      details: List.filled_by(8, at => LevelName("d{at} {stream.name.pad_end(7, '.')[..7]}")),
+      rates: List.filled_by(8, at => LevelName("r{at} 高清高{Int(stream)}")),
+      media: List.filled_by(8, row => List.filled_by(8, at => Kbps(cost_at + 72 - 8 * row - at))),
+      overhead: List.filled_by(8, at => Kbps(cost_at + 8 - at)),
+    }
+  })
+
+  Plan { ..sample.starting_plan, costs }
 }

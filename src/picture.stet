@@ -1,7 +1,7 @@
 // A sketch of the call as one person gets it. Less detail is drawn coarser, and a lower rate moves
 // more jerkily.
 import extra/term_ui as ui
-import extra/tui { Frame, Run, Style }
+import extra/tui { Frame, Run, Style, display_width }
 import ./costs { Costs, StreamCosts }
 import ./levels { Level }
 import ./quality { Call, Count, Feed, Stream }
@@ -112,60 +112,61 @@ pub fn show(costs: Costs, full: Call, call: Call) {
   show_at(costs, full, call, ui.elapsed().ms() / beat.ms())
 }
 
-fn show_at(costs: Costs, full: Call, call: Call, beats: Int) {
-  looks = call.map((stream, feed) => look_of(costs.of(stream), feed))
-  ui.row(height: :fixed(8), () => {
-    tile(
-      costs,
-      :screen,
-      full,
-      call,
-      :fixed(27),
-      (edit frame) => draw_screen(edit frame, looks.screen, beats),
-    )
-    tile(
-      costs,
-      :speaker,
-      full,
-      call,
-      :fixed(23),
-      (edit frame) => draw_speaker(edit frame, looks.speaker, beats),
-    )
-    tile(
-      costs,
-      :thumbnails,
-      full,
-      call,
-      :fill,
-      (edit frame) => draw_thumbnails(edit frame, looks.thumbnails, beats),
-    )
-    if full.screen.count == 0 and full.speaker.count == 0 and full.thumbnails.count == 0 {
-      ui.label("This meeting has no video.", style: sheet.muted)
-    }
-  })
-
-  if full.voices.count > 0 { voices(costs.voices, call.voices, beats) }
+// The tiles, from left to right. The last has all the room that's left.
+table Video  | stream: Stream | columns: Size? {
+  screen     | :screen        | 27
+  speaker    | :speaker       | 23
+  thumbnails | :thumbnails    | none
 }
 
-fn tile(
-  costs: Costs,
-  stream: Stream,
-  full: Call,
-  call: Call,
-  width: ui.Length,
-  draw: fn(edit Frame),
-) {
-  if full.of(stream).count == 0 { return }
-  if call.of(stream).count > 0 {
-    ui.panel(
-      "{words.stream_name(stream)} {words.feed(costs.of(stream), call.of(stream))}",
-      width: width,
-      () => ui.canvas((edit frame) => draw(edit frame)),
-    )
+// A tile's border takes this much of its title's row.
+const border_columns = 4
+
+fn show_at(costs: Costs, full: Call, call: Call, beats: Int) {
+  ui.with_size(height: :fit, (columns, _) => {
+    // What's received is said below the sketch if its tile's title has no room for it.
+    var captions = List<Text>(), room: Int = columns
+    ui.row(height: :fixed(8), () => {
+      for video in Video.all {
+        stream = video.stream
+        if full.of(stream).count == 0 { continue }
+        width = Size(min(room, video.columns else room))
+        room -= width
+
+        feed = call.of(stream)
+        var title = "{words.stream_name(stream)} {words.feed(costs.of(stream), feed)}"
+        if feed.count > 0 and display_width(title) + border_columns > width {
+          title = words.stream_name(stream)
+          captions.push(words.feed_in_full(costs, stream, feed))
+        }
+
+        tile(video, title, width, look_of(costs.of(stream), feed), beats)
+      }
+
+      if full.screen.count == 0 and full.speaker.count == 0 and full.thumbnails.count == 0 {
+        ui.label("This meeting has no video.", style: sheet.muted)
+      }
+    })
+
+    if full.voices.count > 0 { voices(costs.voices, call.voices, beats) }
+
+    // At 80 by 24 there's no room for a blank line as well.
+    if captions.is_empty() { ui.label("") }
+    for caption in captions { ui.label(" {caption}") }
+  })
+}
+
+fn tile(video: Video, title: Str, width: Size, look: Look, beats: Int) {
+  if look.count > 0 {
+    ui.panel(title, width: :fixed(width), () => ui.canvas((edit frame) => match video {
+      :screen => draw_screen(edit frame, look, beats)
+      :speaker => draw_speaker(edit frame, look, beats)
+      :thumbnails => draw_thumbnails(edit frame, look, beats)
+    }))
   } else {
-    ui.panel("", width: width, border_style: sheet.muted, () => {
+    ui.panel("", width: :fixed(width), border_style: sheet.muted, () => {
       ui.spacer()
-      ui.label("{words.stream_name(stream)} off", style: sheet.muted, align: :center)
+      ui.label(title, style: sheet.muted, align: :center)
       ui.spacer()
     })
   }
@@ -188,7 +189,7 @@ fn draw_speaker(edit frame: Frame, look: Look, beats: Int) {
   }
 }
 
-// Draws as many as there's room for. The tile's title has their number.
+// Draws as many as there's room for. The tile's title or caption has their number.
 fn draw_thumbnails(edit frame: Frame, look: Look, beats: Int) {
   colors: [tui.Color; 3] = [:green, :magenta, :blue]
   per_row = (frame.columns + 1) / 6

@@ -11,13 +11,15 @@ pub data Heading { title: Text, align: ui.Align = :right }
 // A sheet that's too wide keeps its first `pinned` columns, and scrolls the rest to show `focus`.
 pub data Scrolling { pinned: Size = 1, focus: Size = 0 }
 
-// Each row has a cell for each heading. Returns the row that's selected now.
+// Each row has a cell for each heading. `summary` has lines to add if a column is left out. Returns
+// the row that's selected now.
 pub fn show(
   headings: [Heading],
   rows: [List<Run>],
   selected: Size,
   scrolling: Scrolling = Scrolling {},
   height: ui.Length = :fill,
+  summary: [Text] = [],
 ) -> Size {
   widths = column_widths(headings, rows)
   var now_selected = selected
@@ -38,6 +40,7 @@ pub fn show(
     if shown.size < headings.size {
       hidden = (headings.size - shown.size).with_noun("more column", "more columns")
       ui.label("No room for {hidden}", style: muted, align: :right)
+      for line in summary { ui.label(line) }
     }
   })
 

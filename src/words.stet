@@ -24,6 +24,12 @@ pub fn feed(costs: StreamCosts, received: Feed) -> Text {
   }
 }
 
+// A line that stands by itself, so it has the stream's name, and its count even if that's 1.
+pub fn feed_in_full(costs: Costs, stream: Stream, received: Feed) -> Text {
+  count = if received.count == 1 { "1× " } else { "" }
+  "{stream_name(stream).pad_end(10)} {count}{feed(costs.of(stream), received)}"
+}
+
 pub fn step_name(costs: Costs, step: Step) -> Text {
   change: Text = match step.cut {
     :detail(at) => "to {level_name(costs.of(step.stream), :detail, at)}"

@@ -17,7 +17,6 @@ pub fn show(edit app: App) {
   if first_fit(rungs, app.speed) is some(rung) {
     meeting_picker.show(edit app, "{at_speed}: rung {rung}, {words.rung_name(app.plan, rung)}")
     picture.show(app.plan.costs, rungs[0].call, rungs[rung].call)
-    ui.label("")
     bill(app.plan.costs, rungs[rung])
     headroom(rungs, rung, app.speed)
   } else {

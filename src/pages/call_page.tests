@@ -1,4 +1,6 @@
 import ../driver { Driver, down, left, screen_after, up }
+import ../fixtures { DrawnPlan, plan_with_full_lists }
+import ../words
 
 test "the bill lists each stream and its overhead, and what's left over" {
   screen = screen_after("5{left}\r2,000\r")
@@ -36,3 +38,41 @@ test "the arrows move the speed between round numbers" {
     expect driver.app.speed == to
   }
 }
+
+test "what has no room in a tile's title is given in full below the sketch" {
+  var driver = Driver.new(plan_with_full_lists())
+  screen = driver.press("5{left}\r7400\r")
+  expect screen.contains(
+    "3 voices, d0 voices., at r0 高清高0\nScreen 1× d0 screen. r0 高清高3\n"
+      + "Speaker 1× d0 speaker r0 高清高1\nThumbnails 12× d0 thumbna r0 高清高2\nStream"
+  )
+  expect screen.contains("is spare.") and not screen.contains("…")
+  expect not screen_after("5{left}\r7400\r").contains("1×")
+}
+
+test "a title is in its tile exactly as long as it fits" {
+  var driver = Driver.new()
+  expect driver.press("5\r2000\r").contains("Speaker 720p 30 fps")
+  expect driver.press("2{down.repeat(4)}r1080p\r5").contains("\nSpeaker 1× 1080p 30 fps\n")
+}
+
+test "this page and the Speeds page show what's received of every stream, whatever it's named" (
+  drawn: DrawnPlan,
+  choice: u8,
+) {
+  var driver = Driver.new(drawn.plan())
+  rungs = driver.app.rungs()
+  driver.app.speed = rungs[choice % rungs.size].total
+  call = rungs[first_fit(rungs, driver.app.speed) else panic("its own total fits")].call
+  (on_speeds, on_call) = (driver.press("4"), driver.press("5"))
+  for stream in Stream.all {
+    (feed, costs) = (call.of(stream), driver.app.plan.costs.of(stream))
+    if feed.count == 0 { continue }
+    in_full = squeezed(words.feed(costs, feed))
+    spoken = squeezed("{costs.details[feed.detail]}, at {costs.rates[feed.rate]}")
+    expect on_speeds.contains(in_full)
+    expect on_call.contains(if stream is :voices { spoken } else { in_full })
+  }
+}
+
+fn squeezed(text: Str) -> Text { text.words().list().join(" ") }

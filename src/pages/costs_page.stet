@@ -129,7 +129,7 @@ fn row(app: App, line: Line, is_marked: Bool, rate_width: Int) -> List<Run> {
   costs = app.plan.costs.of(line.stream)
   var cells: List<Run> = [
     Run {
-      text: if line.detail == 0 { words.stream_name(line.stream) } else { "" },
+      text: if line.detail == 0 or is_marked { words.stream_name(line.stream) } else { "" },
       style: Style { bold: true },
     },
     Run { text: if line.detail is some(level) { costs.details[level] } else { "overhead" } },

@@ -1,5 +1,6 @@
-import ../costs { StreamCosts }
+import ../costs { Kbps, StreamCosts }
 import ../driver { Driver, down, end, escape, left, right, screen_after, up }
+import ../fixtures { plan_with_full_lists }
 import ../plan { Plan }
 import ../quality { PerStream }
 import ../sample
@@ -195,4 +196,40 @@ test "the mark stays on a cost when levels come and go" {
   expect screen_after("2{end}{right}{right}Aslow\r{up.repeat(4)}").contains("▸4 at 7 fps")
   expect screen_after("2{end}{right}{right}Aslow\ru").contains("▸10 at 1 fps")
   expect screen_after("2atiny\r{end}u").contains("overhead ▸60 at 15 fps")
+}
+
+test "with full lists, the arrows reach every cost, with its stream, detail and rate in view" {
+  var plan = plan_with_full_lists()
+  if each(false, true) {
+    plan.costs.screen.media[7] = List.filled(8, Kbps(4_294_967_295))
+  }
+
+  var driver = Driver.new(plan), reached = 0
+  _ = driver.press("2")
+  for stream in Stream.all {
+    costs = plan.costs.of(stream)
+    for at, row in costs.media + [costs.overhead] {
+      detail: Text = costs.details.get(at) else "overhead"
+      for column, cost in row {
+        line =
+          driver.press("").lines().first_where(line => line.contains("▸")) else panic("no mark")
+        expect line.starts_with("{words.stream_name(stream)} {detail} ")
+          and line.contains("▸{Int(cost).with_commas()} at {costs.rates[column]}")
+        reached += 1
+        _ = driver.press(right)
+      }
+
+      _ = driver.press(left.repeat(7) + down)
+    }
+  }
+
+  expect reached == 288
+}
+
+test "the keys for the marked detail and rate are in view, with the longest names" {
+  var driver = Driver.new(plan_with_full_lists())
+  expect driver.press("2{down.repeat(19)}{right}").contains(
+    "Thumbnails' detail d1 thumbna a add r rename x remove K move up J down\n"
+      + "Thumbnails' rate r1 高清高2 A add R rename X remove H move up L down\n"
+  )
 }

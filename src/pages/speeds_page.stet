@@ -4,7 +4,7 @@ import extra/tui { Run, Style }
 import ../app { App }
 import ../costs { Costs }
 import ../findings { Band, bands_of, most_waste, waste_at }
-import ../ladder { Rung }
+import ../ladder { Rung, first_fit }
 import ../quality { Call, Stream }
 import ../sheet { Heading, Scrolling }
 import ../words
@@ -26,8 +26,13 @@ pub fn show(edit app: App) {
 
   // The row after the last band is for the speeds at which nothing fits.
   was_selected = bands.find_where(band => band.has(app.speed)) else bands.size
-  selected =
-    sheet.show(headings, rows(app.plan.costs, rungs, bands), was_selected, Scrolling { pinned: 3 })
+  selected = sheet.show(
+    headings,
+    rows(app.plan.costs, rungs, bands),
+    was_selected,
+    Scrolling { pinned: 3 },
+    summary: received_at(app.plan.costs, rungs, app.speed),
+  )
   if selected != was_selected {
     app.speed = if selected < bands.size { bands[selected].total } else { 0 }
   }
@@ -57,6 +62,17 @@ fn rows(costs: Costs, rungs: [Rung], bands: [Band]) -> List<List<Run>> {
   }
 
   rows
+}
+
+fn received_at(costs: Costs, rungs: [Rung], speed: Int) -> List<Text> {
+  rung = first_fit(rungs, speed) else return ["At {words.speed(speed)}, nothing is received."]
+  var lines: List<Text> = ["At {words.speed(speed)}, on rung {rung}:"]
+  for stream in Stream.all {
+    if rungs[0].call.of(stream).count == 0 { continue }
+    lines.push(words.feed_in_full(costs, stream, rungs[rung].call.of(stream)))
+  }
+
+  lines
 }
 
 // What has been given up since the band above stands out.

@@ -1,5 +1,5 @@
-import ../driver { Driver, down, end, right, screen_after }
-import ../fixtures { listed_cut }
+import ../driver { Driver, down, end, left, right, screen_after }
+import ../fixtures { listed_cut, plan_with_full_lists }
 import ../plan { Plan }
 import ../quality { Cut, Step }
 import ../sample
@@ -42,6 +42,18 @@ test "a narrow screen says that columns are left out" {
   var driver = Driver.new(size: (50, 24))
   expect driver.press("4").contains("2 more columns")
     and not screen_after("4").contains("more column")
+}
+
+test "what's received at the selected speed is given in full when a column has no room" {
+  var driver = Driver.new(plan_with_full_lists())
+  expect driver.press("5{left}\r7400\r4").contains(
+    "At 7,400 kbit/s, on rung 0:\nVoices 3× d0 voices. r0 高清高0\nSpeaker 1× d0 speaker r0 高清高1\n"
+      + "Thumbnails 12× d0 thumbna r0 高清高2\nScreen 1× d0 screen. r0 高清高3\n"
+  )
+  expect driver.press("5{left}{left}\r600\r4").contains(
+    "on rung 10:\nVoices 3× d0 voices. r0 高清高0\nSpeaker 1× d1 speaker r1 高清高1\nThumbnails off\nWaste"
+  )
+  expect driver.press(end).contains("At 0 kbit/s, nothing is received.")
 }
 
 test "the chart of waste rises through a band, and is empty where there's no call" {
