@@ -144,7 +144,7 @@ fn NamedStep.to_step(self, costs: Costs) -> Step {
 }
 
 fn level_named(costs: Costs, stream: Stream, side: Side, name: Str) -> Level {
-  at = costs.of(stream).names(side).find(name) else fail Flaw {
+  at = costs.of(stream).names(side).find_where(listed => listed[..] == name) else fail Flaw {
     stream,
     problem: "a step names \"{name}\", which isn't one of its {side.name}s",
   }
@@ -198,7 +198,7 @@ fn in_order<T: Copy>(
   subject: Str,
 ) -> List<T> {
   for name, _ in named {
-    if not names.has(name) {
+    if not names.any(listed => listed[..] == name) {
       fail Flaw { stream, problem: "{subject} \"{name}\" is left over, as that level isn't listed" }
     }
   }

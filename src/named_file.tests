@@ -46,6 +46,7 @@ test "a cost that's missing or left over is refused" {
   (was, now, problem) = each(
     (`"15 fps":400,`, "", `the cost of "360p" at "15 fps" is missing`),
     (`"15 fps":400,`, `"15 fps":400,"24 fps":1,`, `the cost of "360p" at "24 fps" is left over`),
+    (`"15 fps":400,`, `"15 fps":400," ":1,`, `the cost of "360p" at " " is left over`),
     (`"15 fps":50,`, "", `the overhead at "15 fps" is missing`),
     (`"15 fps":50,`, `"15 fps":50,"24 fps":1,`, `the overhead at "24 fps" is left over`),
     (details, `"details":["720p","540p","360p","180p"]`, `a cost for "540p" is missing`),
@@ -61,13 +62,14 @@ test "a cost that's given twice, or isn't a cost, is refused with its stream and
 
 test "a step can only name a level in its own stream's list" {
   step = `{"stream":"speaker","cut":{"detail":"360p"}}`
-  name = each("480p", "270p", "15 fps", "medium")
+  name = each("480p", "270p", "15 fps", "medium", "", "1080p60 HDR")
   expect refusal(step, step.replace("360p", name))
     == "speaker: a step names \"{name}\", which isn't one of its details"
 }
 
 test "an unknown level in what's received only makes the thresholds out of date" {
-  found = Saved.from_json(sample_text.replace(`"detail":"360p","rate"`, `"detail":"480p","rate"`))
+  edited = each(`"detail":"480p","rate"`, `"detail":"","rate"`)
+  found = Saved.from_json(sample_text.replace(`"detail":"360p","rate"`, edited))
   expect found.plan == sample.starting_plan and not found.is_up_to_date()
 }
 
