@@ -62,6 +62,10 @@ pub fn App.new(plan: Plan, notice: Str = "") -> App { App { plan, kept_plan: pla
 
 pub fn App.has_unsaved_changes(self) -> Bool { @kept_plan != @plan }
 
+pub proof fn no_plan_is_saved_without_a_kept_one(app: App, plan: Plan) {
+  claim if app.kept_plan is none { App { ..app, plan }.has_unsaved_changes() }
+}
+
 pub fn App.ask_to_quit(edit self) {
   claim if old @has_unsaved_changes() {
     @dialog == :unsaved and @is_done == old @is_done

@@ -47,12 +47,26 @@ pub fn StreamCosts.subtotal(self, feed: Feed) -> Int {
 }
 
 pub fn total(costs: Costs, call: Call) -> Total {
+  proved require is_listed(costs, call)
+
   claim result == exact_total(costs, call)
 
   // Nothing that's dropped is paid for, not even its overhead.
   claim if every stream: Stream { call.of(stream).count == 0 } { result == 0 }
 
   Stream.all.sum(stream => costs.of(stream).subtotal(call.of(stream)))
+}
+
+// Each of the call's levels is in its list.
+pub spec fn is_listed(costs: Costs, call: Call) -> Bool {
+  feed_is_listed(costs.voices, call.voices)
+    and feed_is_listed(costs.speaker, call.speaker)
+    and feed_is_listed(costs.thumbnails, call.thumbnails)
+    and feed_is_listed(costs.screen, call.screen)
+}
+
+spec fn feed_is_listed(costs: StreamCosts, feed: Feed) -> Bool {
+  feed.detail < costs.details.size and feed.rate < costs.rates.size
 }
 
 // Every stream and its overhead, once each. This shares no lookups with the code that it checks.
@@ -63,8 +77,8 @@ pub spec fn exact_total(costs: Costs, call: Call) -> Int {
     + exact_cost(costs.screen, call.screen)
 }
 
-// A spec needs a value for a level that isn't listed, but `total` never returns with one.
+// A spec needs a value for a level that isn't listed, but `total` is never given one.
 spec fn exact_cost(costs: StreamCosts, feed: Feed) -> Int {
-  if feed.detail >= costs.details.size or feed.rate >= costs.rates.size { return 0 }
+  if not feed_is_listed(costs, feed) { return 0 }
   feed.count * (Int(costs.media[feed.detail][feed.rate]) + costs.overhead[feed.rate])
 }

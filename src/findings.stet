@@ -1,6 +1,6 @@
 // What a ladder does well and badly in one meeting: the speeds that each rung serves, the capacity
 // that it leaves unused, and what each step accomplishes.
-import ./costs { Total, exact_total, total }
+import ./costs { Total, exact_total, is_listed, total }
 import ./ladder { Rung, first_fit, is_stop, rungs_for }
 import ./plan { Meeting, Plan }
 import ./quality { Call, Step, is_within }
@@ -189,6 +189,7 @@ pub fn first_saving(plan: Plan, rungs: [Rung], at: Size) -> Saving? {
 
   var without = rungs[at].call
   for rung in at + 1..rungs.size {
+    invariant is_listed(plan.costs, without)
     invariant without == call_without(plan, rungs[at].call, at, rung - 1)
     invariant every done in at + 1..rung { saved_at(plan, rungs, at, done) <= 0 }
 
@@ -211,7 +212,9 @@ pub fn first_saving(plan: Plan, rungs: [Rung], at: Size) -> Saving? {
 pub spec fn is_ladder_of(rungs: [Rung], plan: Plan) -> Bool {
   rungs.size == plan.steps.size + 1
     and (every at, step in plan.steps { rungs[at + 1].call == step.applied_to(rungs[at].call) })
-    and every rung in rungs { rung.total == exact_total(plan.costs, rung.call) }
+    and every rung in rungs {
+      is_listed(plan.costs, rung.call) and rung.total == exact_total(plan.costs, rung.call)
+    }
 }
 
 // How much higher a rung's total would be without step `at`. Its own rung would be the one above.

@@ -1,5 +1,5 @@
 // Applies a plan's ladder to one meeting.
-import ./costs { Total, exact_total, total }
+import ./costs { Total, exact_total, is_listed, total }
 import ./plan { Meeting, Plan }
 import ./quality { Call, full_quality, is_no_better }
 
@@ -10,6 +10,7 @@ pub fn rungs_for(plan: Plan, meeting: Meeting) -> List<Rung> {
   claim result.size == plan.steps.size + 1
   claim result[0].call == full_quality(meeting.counts)
   claim every at, step in plan.steps { result[at + 1].call == step.applied_to(result[at].call) }
+  claim every rung in result { is_listed(plan.costs, rung.call) }
   claim every rung in result { rung.total == exact_total(plan.costs, rung.call) }
   claim every at in 1..result.size { is_no_better(result[at].call, result[at - 1].call) }
 

@@ -14,7 +14,11 @@ pub type LevelName = Text where flaw_in_name(it) is none
 
 // Best first. A name is only a label.
 pub type LevelNames = List<LevelName>
-  where 1 <= it.size <= max_levels and every at in 0..it.size { not is_taken(it[..at], it[at]) }
+  where 1 <= it.size <= max_levels and every later in 0..it.size {
+    every earlier in 0..later {
+      it[earlier] != it[later] and not is_same_name(it[earlier], it[later])
+    }
+  }
 
 pub table NameFlaw | rule: Str {
   blank            | "can't be blank"
@@ -23,6 +27,9 @@ pub table NameFlaw | rule: Str {
 }
 
 pub fn flaw_in_name(name: Str) -> NameFlaw? {
+  claim never panics
+  claim terminates
+
   if name.chars.all(c => c.is_space() or unicode.is_default_ignorable(c)) { return :blank }
   if name.chars.any(c => c.is_unsafe_to_print()) { return :control }
   columns = unicode.display_width(name)
@@ -35,5 +42,8 @@ pub fn is_taken(names: [LevelName], name: Str) -> Bool {
 
 // Spaces around a name, and how its accents are encoded, don't make it different.
 pub fn is_same_name(one: Str, other: Str) -> Bool {
+  claim never panics
+  claim terminates
+
   unicode.nfc(unicode.trim(one)) == unicode.nfc(unicode.trim(other))
 }

@@ -1,10 +1,12 @@
 // The form of the file, which README.md shows. Wherever the plan has a level's place in its list,
 // the file has its name.
+part named_file_proofs
+
 import json { Json }
 import system
 import ./connections { Conditions }
 import ./costs { Costs, Kbps, StreamCosts, Total }
-import ./levels { Level, LevelName, LevelNames, Side, flaw_in_name, is_taken, max_levels }
+import ./levels { Level, LevelName, LevelNames, Side, flaw_in_name, is_same_name, max_levels }
 import ./plan { Caution, Meetings, Plan }
 import ./quality { Call, Count, Cut, Feed, PerStream, Step, Stream }
 import ./saved { MeetingThresholds, Saved, SavedRung }
@@ -47,6 +49,8 @@ pub data NamedFeed { count: Count, detail: Text? = none, rate: Text? = none }
 // Writing
 
 pub fn NamedFile.new(saved: Saved) -> NamedFile {
+  claim result.stands_for(saved)
+
   NamedFile {
     plan: NamedPlan(saved.plan),
     thresholds: saved.thresholds.map(entry => NamedThresholds(saved.plan.costs, entry)),
@@ -54,6 +58,8 @@ pub fn NamedFile.new(saved: Saved) -> NamedFile {
 }
 
 fn NamedPlan.new(plan: Plan) -> NamedPlan {
+  claim result.stands_for(plan)
+
   NamedPlan {
     steps: plan.steps.map(step => NamedStep(plan.costs, step)),
     costs: plan.costs.map((_, costs) => NamedCosts(costs)),
@@ -64,6 +70,8 @@ fn NamedPlan.new(plan: Plan) -> NamedPlan {
 }
 
 fn NamedStep.new(costs: Costs, step: Step) -> NamedStep {
+  claim result.stands_for(costs, step)
+
   NamedStep {
     stream: step.stream,
     cut: match step.cut {
@@ -75,25 +83,44 @@ fn NamedStep.new(costs: Costs, step: Step) -> NamedStep {
 }
 
 fn NamedCosts.new(costs: StreamCosts) -> NamedCosts {
+  claim result.stands_for(costs)
+
+  details = costs.details.map(name => Text(name))
+  rates = costs.rates.map(name => Text(name))
   NamedCosts {
-    details: costs.details.map(name => Text(name)),
-    rates: costs.rates.map(name => Text(name)),
-    media: by_name(costs.details, costs.media.map(row => by_name(costs.rates, row))),
-    overhead: by_name(costs.rates, costs.overhead),
+    details,
+    rates,
+    media: by_name(details, costs.media.map(row => by_name(rates, row))),
+    overhead: by_name(rates, costs.overhead),
   }
 }
 
-fn by_name<T: Copy>(names: LevelNames, items: [T]) -> Map<Text, T> {
+fn by_name<T: Copy>(names: [Text], items: [T]) -> Map<Text, T> {
+  proved require items.size == names.size and names.all_distinct(name => name)
+
+  claim has_only(result, names)
+  claim every at, name in names { identical(result[name], items[at]) }
+
   var named = Map<Text, T>()
-  for at, name in names { named[name] = items[at] }
+  for at, name in names {
+    invariant has_only(named, names[..at])
+    invariant every done in 0..at { identical(named[names[done]], items[done]) }
+
+    named[name] = items[at]
+  }
+
   named
 }
 
 fn NamedThresholds.new(costs: Costs, entry: MeetingThresholds) -> NamedThresholds {
+  claim result.stands_for(costs, entry)
+
   NamedThresholds { meeting: entry.meeting, rungs: entry.rungs.map(rung => NamedRung(costs, rung)) }
 }
 
 fn NamedRung.new(costs: Costs, saved: SavedRung) -> NamedRung {
+  claim result.stands_for(costs, saved)
+
   NamedRung {
     rung: saved.rung,
     down_below_kbps: saved.down_below_kbps,
@@ -117,12 +144,18 @@ Flaw is Shown {
 
 // Thresholds that name a level that the plan lacks are only out of date, so they're left out.
 pub fn NamedFile.to_saved(self) -> Saved {
+  claim succeeds == @plan.is_sound()
+  claim if succeeds { @is_read_as(result) }
+
   plan = @plan.to_plan()
   thresholds = @thresholds.map(entry => entry.to_thresholds(plan.costs)) catch _ { [] }
   Saved { plan, thresholds }
 }
 
 fn NamedPlan.to_plan(self) -> Plan {
+  claim succeeds == @is_sound()
+  claim if succeeds { @stands_for(result) }
+
   costs = @costs.map((stream, named) => named.to_costs(stream))
   Plan {
     steps: @steps.map(step => step.to_step(costs)),
@@ -134,6 +167,8 @@ fn NamedPlan.to_plan(self) -> Plan {
 }
 
 fn NamedStep.to_step(self, costs: Costs) -> Step {
+  claim if succeeds { @stands_for(costs, result) }
+
   cut: Cut = match @cut {
     :detail(name) => :detail(level_named(costs, @stream, :detail, name))
     :rate(name) => :rate(level_named(costs, @stream, :rate, name))
@@ -153,52 +188,74 @@ fn level_named(costs: Costs, stream: Stream, side: Side, name: Str) -> Level {
 }
 
 fn NamedCosts.to_costs(self, stream: Stream) -> StreamCosts {
+  claim succeeds == @is_sound()
+  claim if succeeds { @stands_for(result) }
+
   details = checked_names(stream, :detail, @details)
   rates = checked_names(stream, :rate, @rates)
-  rows = in_order(stream, details, @media, "a cost for")
+  rows = in_order(stream, @details, @media, "a cost for")
+  var media = List<List<Kbps>>()
+  for at, row in rows {
+    invariant media.size == at
+    invariant every done in 0..at { has_row(@media[@details[done]], @rates, media[done]) }
+
+    media.push(in_order(stream, @rates, row, "the cost of \"{@details[at]}\" at"))
+  }
+
   StreamCosts {
     details,
     rates,
-    media: List.filled_by(
-      rows.size,
-      at => in_order(stream, rates, rows[at], "the cost of \"{details[at]}\" at"),
-    ),
-    overhead: in_order(stream, rates, @overhead, "the overhead at"),
+    media,
+    overhead: in_order(stream, @rates, @overhead, "the overhead at"),
   }
 }
 
 fn checked_names(stream: Stream, side: Side, names: [Text]) -> LevelNames {
+  claim succeeds == follow_the_rules(names)
+  claim if succeeds { are_same(names, result) }
+
+  check_names(stream, side, names)
+  names.map(name => LevelName(name))
+}
+
+fn check_names(stream: Stream, side: Side, names: [Text]) {
+  claim succeeds == follow_the_rules(names)
+
   if names.is_empty() {
     fail Flaw { stream, problem: "it needs at least one {side.name}" }
   }
 
-  var checked = List<LevelName>()
-  for name in names {
-    level = "the {side.name} \"{name}\""
+  for at, name in names {
+    invariant at == 0 or follow_the_rules(names[..at])
+
     if flaw_in_name(name) is some(flaw) {
-      fail Flaw { stream, problem: "the name of {level} {flaw.rule}" }
+      fail Flaw { stream, problem: "the name of the {side.name} \"{name}\" {flaw.rule}" }
     }
 
-    if is_taken(checked, name) { fail Flaw { stream, problem: "{level} is listed twice" } }
-    if checked.size == max_levels {
-      fail Flaw { stream, problem: "there's no room for {level}, as a list holds {max_levels}" }
+    for earlier in 0..at {
+      invariant every done in 0..earlier { not is_same_name(names[done], name) }
+
+      if is_same_name(names[earlier], name) {
+        fail Flaw { stream, problem: "the {side.name} \"{name}\" is listed twice" }
+      }
     }
 
-    checked.push(name)
+    if at == max_levels {
+      problem = "there's no room for the {side.name} \"{name}\", as a list holds {max_levels}"
+      fail Flaw { stream, problem }
+    }
   }
-
-  checked
 }
 
 // `subject` comes before a level's name in a refusal.
-fn in_order<T: Copy>(
-  stream: Stream,
-  names: LevelNames,
-  named: Map<Text, T>,
-  subject: Str,
-) -> List<T> {
+fn in_order<T: Copy>(stream: Stream, names: [Text], named: Map<Text, T>, subject: Str) -> List<T> {
+  claim succeeds == has_only(named, names)
+  claim if succeeds {
+    result.size == names.size and every at, name in names { identical(result[at], named[name]) }
+  }
+
   for name, _ in named {
-    if not names.any(listed => listed[..] == name) {
+    if not names.has(name) {
       fail Flaw { stream, problem: "{subject} \"{name}\" is left over, as that level isn't listed" }
     }
   }
@@ -209,10 +266,18 @@ fn in_order<T: Copy>(
 }
 
 fn NamedThresholds.to_thresholds(self, costs: Costs) -> MeetingThresholds {
+  claim every meant: MeetingThresholds {
+    if @stands_for(costs, meant) { succeeds and result == meant }
+  }
+
   MeetingThresholds { meeting: @meeting, rungs: @rungs.map(rung => rung.to_rung(costs)) }
 }
 
 fn NamedRung.to_rung(self, costs: Costs) -> SavedRung {
+  claim every meant: SavedRung {
+    if @stands_for(costs, meant) { succeeds and result == meant }
+  }
+
   SavedRung {
     rung: @rung,
     down_below_kbps: @down_below_kbps,

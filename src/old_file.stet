@@ -2,7 +2,7 @@
 import json { Json }
 import ./connections { Conditions }
 import ./costs { Kbps, StreamCosts, Total }
-import ./levels { Level, LevelNames }
+import ./levels { Level, LevelName }
 import ./plan { Caution, Meetings, Plan }
 import ./quality { Count, Feed, PerStream, Step, Stream }
 import ./saved { MeetingThresholds, Saved, SavedRung }
@@ -35,18 +35,17 @@ pub data OldRung {
 pub data OldFeed { count: Count, detail: OldLevel = :high, rate: OldLevel = :high }
 
 // What the pages called high, medium and low.
-const detail_names: PerStream<LevelNames> = PerStream {
-  voices: ["rich", "clear", "muffled"],
-  speaker: ["720p", "360p", "180p"],
-  thumbnails: ["270p", "180p", "90p"],
-  screen: ["1080p", "720p", "540p"],
+table detail_names(stream: Stream) -> [Str; 3] {
+  :voices     => ["rich", "clear", "muffled"]
+  :speaker    => ["720p", "360p", "180p"]
+  :thumbnails => ["270p", "180p", "90p"]
+  :screen     => ["1080p", "720p", "540p"]
 }
 
-const rate_names: PerStream<LevelNames> = PerStream {
-  voices: ["20 ms", "40 ms", "60 ms"],
-  speaker: ["30 fps", "15 fps", "7 fps"],
-  thumbnails: ["30 fps", "15 fps", "7 fps"],
-  screen: ["15 fps", "5 fps", "1 fps"],
+table rate_names(stream: Stream) -> [Str; 3] {
+  :voices                 => ["20 ms", "40 ms", "60 ms"]
+  :speaker or :thumbnails => ["30 fps", "15 fps", "7 fps"]
+  :screen                 => ["15 fps", "5 fps", "1 fps"]
 }
 
 // Such a file has no lists of levels, and has costs for "high". It may still be damaged.
@@ -80,8 +79,8 @@ fn PerLevel.to_list<T: Copy>(self) -> List<T> { [@high, @medium, @low] }
 
 fn OldCosts.to_costs(self, stream: Stream) -> StreamCosts {
   StreamCosts {
-    details: detail_names.of(stream),
-    rates: rate_names.of(stream),
+    details: detail_names(stream).map(name => LevelName(copy name)),
+    rates: rate_names(stream).map(name => LevelName(copy name)),
     media: @media.to_list().map(row => row.to_list()),
     overhead: @overhead.to_list(),
   }

@@ -68,9 +68,7 @@ pub fn PlanFile.save(edit self, edit app: App, request: SaveRequest) {
   }
 
   // Once the file is found to have changed, no plan counts as saved, so undo can't reach one.
-  claim if PlanFile.write failed io.Error { reason: :changed, .. } {
-    every plan: Plan { App { ..app, plan }.has_unsaved_changes() }
-  }
+  claim if PlanFile.write failed io.Error { reason: :changed, .. } { app.kept_plan is none }
 
   contents = Saved(app.plan).to_json().into_bytes()
   @write(contents, request.overwrites) catch e {

@@ -6,7 +6,7 @@ import json
 import system
 import ./costs { Total, exact_total }
 import ./ladder { Rung, rungs_for }
-import ./named_file { NamedFile }
+import ./named_file { NamedFile, a_copy_stands_for_the_same, is_accepted, is_unambiguous }
 import ./old_file { OldFile, is_in_old_form }
 import ./plan { Meeting, Percent, Plan }
 import ./quality { Call }
@@ -82,6 +82,12 @@ pub fn Saved.to_json(self) -> Text { json.pretty(json.encode(NamedFile(self))) +
 
 // A name that this version doesn't know is refused, since the next save would erase it.
 pub fn Saved.from_json(contents: [u8]) -> Saved {
+  claim if json.decode_saved<NamedFile>(contents) returns named {
+    succeeds == named.plan.is_sound() and if succeeds { named.is_read_as(result) }
+  } else {
+    fails or result.is_old
+  }
+
   file = json.decode_saved<NamedFile>(contents) catch e {
     if is_in_old_form(contents) { return json.decode_saved<OldFile>(contents).to_saved() }
 
@@ -93,10 +99,40 @@ pub fn Saved.from_json(contents: [u8]) -> Saved {
   file.to_saved()
 }
 
+// A save has each level's name wherever the plan or its thresholds have that level.
 pub proof fn reads_back(saved: Saved) {
-  claim json.means_as_saved(saved.to_json(), NamedFile(saved))
+  claim if saved.to_json() returns text {
+    json.means_as_saved(text, NamedFile(saved)) and NamedFile(saved).stands_for(saved)
+  }
 }
 
+// What's saved is never refused, and comes back as it was, whatever the levels are named.
 pub proof fn comes_back_as_it_was(saved: Saved) {
-  claim Saved.from_json(saved.to_json()) == Saved { ..saved, is_old: false }
+  claim if saved.to_json() returns text and Saved.from_json(text) fails _ { false }
+  claim if saved.to_json() returns text and Saved.from_json(text) returns found {
+    found == Saved { ..saved, is_old: false }
+  }
+
+  reads_back(saved)
+  if saved.to_json() returns text { is_read_as(text, NamedFile(saved), saved) }
+}
+
+proof fn is_read_as(text: Str, written: NamedFile, saved: Saved) {
+  require json.means_as_saved(text, written) and written.stands_for(saved)
+
+  claim if Saved.from_json(text) fails _ { false }
+  claim if Saved.from_json(text) returns found { found == Saved { ..saved, is_old: false } }
+
+  is_decoded(text, written)
+  if json.decode_saved<NamedFile>(text) returns file {
+    a_copy_stands_for_the_same(file, written, saved)
+    is_accepted(file.plan, saved.plan)
+    if Saved.from_json(text) returns found { is_unambiguous(file.plan, found.plan, saved.plan) }
+  }
+}
+
+proof fn is_decoded(text: Str, written: NamedFile) {
+  require json.means_as_saved(text, written)
+
+  claim json.is_copy(json.decode_saved<NamedFile>(text), written)
 }
