@@ -23,7 +23,18 @@ fn look_of(costs: StreamCosts, feed: Feed) -> Look {
 }
 
 fn grade(level: Level, level_count: Size) -> Grade {
+  claim if level == 0 { result is :high }
+  claim if 0 < level == level_count - 1 { result is :low }
+
   if level == 0 { :high } else if level + 1 < level_count { :medium } else { :low }
+}
+
+pub proof fn a_lower_level_never_looks_better(higher: Level, lower: Level, level_count: Size) {
+  require higher <= lower
+
+  claim grade(lower, level_count) == grade(higher, level_count)
+    or grade(lower, level_count) is :low
+    or grade(higher, level_count) is :high
 }
 
 // The sketch moves once in each beat at the highest rate.
