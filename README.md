@@ -1,7 +1,7 @@
 # What a Call Gives Up
 A full-screen terminal program for deciding what a video call gives up as its connection slows. You
-arrange a ladder of steps, such as "Thumbnails to 90p" or "Speaker off", and enter what each stream
-costs. It shows what people would see and hear at every speed in several kinds of meeting, finds
+arrange a ladder of steps, such as "Thumbnails to 90p" or "Speaker off", and enter each stream's
+levels and what they cost. It shows what people would see and hear at every speed in several kinds of meeting, finds
 wasted capacity and useless steps, replays made-up connections, and saves the thresholds for stepping
 down and back up.
 
@@ -14,23 +14,82 @@ select it and press Shift-K three times to give it something to do. The terminal
 
 ## Pages and keys
 A page's number or Tab goes to it. `u` undoes a change, `s` saves and `q` quits. It asks first
-if the plan is unsaved: you've changed it, the file's thresholds are out of date, or a save found that
-something else had changed the file.
+if the plan is unsaved: you've changed it, the file is in the old form or its thresholds are out of date,
+or a save found that something else had changed the file.
 
 | Page | What it shows | Keys |
 |-|-|-|
 | 1 Ladder | Each rung's total in each meeting. `=` marks a step that saves nothing on its own rung there, `▲` one that costs more, and `useless` one that saves nothing in any meeting, even lower down | ↑↓ rung, ←→ meeting, Shift-K and Shift-J move a step, `a` adds one, `x` removes it |
-| 2 Costs | Each stream's cost at each quality, and its overhead | Arrows, Enter to change one |
+| 2 Costs | Each stream's details and rates, its cost at each quality, and its overhead | Arrows, Enter to change a cost. For the marked cost's detail, `a` adds a copy, `r` renames, `x` removes, and Shift-K and Shift-J move it up and down. For its rate, Shift-A, Shift-R, Shift-X, Shift-H and Shift-L |
 | 3 Meetings | How many of each stream one person receives | Arrows, Enter to change one, `a` copies, `r` renames, `x` removes |
 | 4 Speeds | What's received at every speed, and the capacity that's left unused | ↑↓ speed, ←→ meeting |
 | 5 Call | A moving sketch of the call at one speed, and its bill | ↑↓ speed, ←→ meeting, Enter to type a speed |
 | 6 Replay | The quality changes on five made-up connections, with the thresholds and without, and the dead air, which is time with nothing received | ↑↓ connection, ←→ meeting, Space plays, `,` and `.` step, `m` margin, `w` wait, `p` peak speed, `n` new seed |
 | 7 Thresholds | The speeds that will be saved | ←→ meeting, `m` margin, `w` wait |
 
+## Levels
+Each stream has a list of details and a list of rates, with one to eight levels in each, best first. Only
+the order says which is better, and full quality is the first of each. A name is one to ten columns wide,
+isn't blank, has no control character, and differs from the others in its list.
+
+A new level is a copy, just below its original. To add one at the top, such as 1080p, add it below the
+first and move it up. Steps and costs stay with their levels, and removing a level removes its steps too,
+after asking.
+
 ## The saved file
-The file is JSON. `plan` has all that you entered. `thresholds` has an entry for each meeting, which
-lists the `rungs` that its ladder ever stops at, highest first. Each has `down_below_kbps`, `up_at_kbps`
-and what a person `receives`. A calling app that does this each second behaves as the replay did:
+The file is JSON. `plan` has all that you entered, and it's all that you need to write by hand:
+
+```json
+{
+  "plan": {
+    "steps": [
+      {"stream": "speaker", "cut": {"rate": "24 fps"}},
+      {"stream": "speaker", "cut": {"detail": "540p"}},
+      {"stream": "thumbnails", "cut": {"keep": 0}}
+    ],
+    "costs": {
+      "voices": {
+        "details": ["rich"], "rates": ["20 ms"],
+        "media": {"rich": {"20 ms": 40}}, "overhead": {"20 ms": 16}
+      },
+      "speaker": {
+        "details": ["1080p", "540p"],
+        "rates": ["30 fps", "24 fps"],
+        "media": {
+          "1080p": {"30 fps": 3000, "24 fps": 2500},
+          "540p": {"30 fps": 1000, "24 fps": 850}
+        },
+        "overhead": {"30 fps": 80, "24 fps": 65}
+      },
+      "thumbnails": {
+        "details": ["180p"], "rates": ["15 fps"],
+        "media": {"180p": {"15 fps": 100}}, "overhead": {"15 fps": 8}
+      },
+      "screen": {
+        "details": ["1080p"], "rates": ["5 fps"],
+        "media": {"1080p": {"5 fps": 900}}, "overhead": {"5 fps": 30}
+      }
+    },
+    "meetings": [
+      {"name": "Team", "counts": {"voices": 3, "speaker": 1, "thumbnails": 6, "screen": 0}}
+    ],
+    "caution": {"margin_percent": 15, "wait_seconds": 4},
+    "conditions": {"peak_kbps": 5000, "seed": 1}
+  }
+}
+```
+
+`details` and `rates` give the order. `media` has a cost for each detail at each rate, and `overhead` one
+for each rate. A step's `cut` names a level, or says how many copies to `keep`. A file is refused, with
+exit code 1, if a list breaks the rules for levels, a cost is missing or left over, or a step names a level
+that its list lacks.
+
+A file from before levels had names, with `high`, `medium` and `low`, still opens. The next save writes
+the sample's names in their place, so an app that reads those words has to change with it.
+
+A save adds `thresholds`, with an entry for each meeting, which lists the `rungs` that its ladder ever stops
+at, highest first. Each has `down_below_kbps`, `up_at_kbps` and what a person `receives` of each stream, as in
+`"speaker": {"count": 1, "detail": "540p", "rate": "24 fps"}`. A calling app that does this each second behaves as the replay did:
 1. It starts on the first rung, and goes down while the speed is below its rung's `down_below_kbps`.
    Below the last rung there's no call.
 2. With no call, it comes back to the last rung as soon as the speed reaches that rung's `up_at_kbps`.
@@ -38,13 +97,22 @@ and what a person `receives`. A calling app that does this each second behaves a
    the `plan.caution.wait_seconds` before it.
 
 ## What's proved
-For any ladder, costs, meeting, margin, wait and speeds:
+For any ladder, levels, costs, meeting, margin, wait and speeds:
 
 **The ladder**
 - At each speed, the ladder stops at the first rung whose total fits, and reports that none does only
   if none does. A faster connection never gets a lower rung.
-- Going down a rung never raises any stream's count, detail or rate. A step changes only what it names.
+- Going down a rung never raises any stream's count, detail or rate, by the order of its lists. A step
+  changes only what it names.
 - A rung's total includes every stream and its overhead exactly once.
+
+**Levels**
+- Adding, renaming, moving or removing a level does just that to its list. Every other cost and step stays
+  with its level, and a copy has its original's costs.
+- Removing a level removes exactly the steps that name it, and as many as were counted for the question.
+- Adding or renaming a level changes no rung's total, in any meeting.
+- Of the sketch's three looks, a list's first level gets the best, the last of several gets the worst, and a
+  lower level never gets a better one than a higher.
 
 **Waste and useless steps**
 - The bands of speeds agree with the ladder and leave no gap.
@@ -73,14 +141,16 @@ For any ladder, costs, meeting, margin, wait and speeds:
 
 **The file**
 - It has the plan, and those thresholds for every meeting. Each rung `receives` what the ladder gives
-  there, whose total is its `down_below_kbps`.
+  there, whose total is its `down_below_kbps`. Steps, costs and `receives` have their levels' names.
 - An app that follows the three rules above is on the replay's rung in every second.
 - A save writes the current plan with its thresholds, and nothing else writes a file. What it writes
-  reads back as the same plan.
+  reads back as the same plan, whatever the levels are named.
+- A file that has the fields shown above is refused exactly when a list breaks the rules, a cost is missing
+  or left over, or a step's level isn't listed. Otherwise it's read as the plan that it spells out.
 - A save is marked as done only once its write has succeeded. Unless it was told to overwrite, that
   write is on condition that the file is still as it was last seen.
-- The plan that's read from a file counts as unsaved exactly when its thresholds aren't those that a save
-  would write. When a save finds that the file has changed, the plan counts as unsaved, as would any other.
+- The plan that's read from a file counts as unsaved exactly when the file is in the old form, or its
+  thresholds aren't those that a save would write. When a save finds that the file has changed, the plan counts as unsaved, as would any other.
 - Asking to quit with an unsaved plan opens the question, and doesn't quit.
 
 ## Where the proofs stop
@@ -96,11 +166,12 @@ For any ladder, costs, meeting, margin, wait and speeds:
   before the write can be missed.
 
 ## What else is only tested
-Editing and undo, the charts and the sketch, the made-up connections, opening a file with the plan and
-thresholds that it holds, refusing one that isn't a plan, and the notice that its thresholds are out of date.
-Numbers' ranges and meetings' names are checked at run time, as they're typed or read.
+Other editing, undo, that a key changes the marked level, the charts and the drawing of the sketch, and the
+made-up connections. So are what makes a level's name acceptable, reading a file in the old form or
+thresholds that were edited by hand, refusing a file that isn't a plan, and the words of notices and refusals.
+Numbers' ranges and the names of meetings and levels are checked at run time, as they're typed or read.
 
 ## The code
-In src/, quality, costs, plan, ladder, findings, thresholds, connections and replay have the rules, and
-know nothing of the screen. app has the interface's state, and view and pages/ draw it. saved and
-plan_file read and write the file.
+In src/, levels, quality, costs, plan, level_edits, ladder, findings, thresholds, connections and replay have
+the rules, and know nothing of the screen. app has the interface's state, and view and pages/ draw it. saved
+and plan_file read and write the file, whose form is in named_file, and whose old form is in old_file.

@@ -87,3 +87,12 @@ test "levels that are named high, medium and low don't make a file an old one" {
 
   expect Saved.from_json(Saved(plan).to_json()) == Saved(plan)
 }
+
+const readme: [u8] = embed "../README.md"
+
+test "the file that README.md shows opens" {
+  (_, rest) = readme.cut_bytes("```json\n")
+  (shown, _) = (rest else panic("README.md shows no file")).cut_bytes("```")
+  rungs = Saved(Saved.from_json(shown).plan).thresholds[0].rungs
+  expect rungs.map(rung => rung.down_below_kbps) == [3896, 3381, 1731, 1083]
+}
