@@ -145,8 +145,8 @@ For any ladder, levels, costs, meeting, margin, wait and speeds:
 - An app that follows the three rules above is on the replay's rung in every second.
 - A save writes the current plan with its thresholds, and nothing else writes a file. What it writes
   reads back as the same plan, whatever the levels are named.
-- A file that has the fields shown above is refused exactly when a list breaks the rules, a cost is missing
-  or left over, or a step's level isn't listed. Otherwise it's read as the plan that it spells out.
+- If the rest of a file is valid, it's refused exactly when a list breaks the rules, a cost is missing or
+  left over, or a step's level isn't listed. Otherwise it's read as the plan that it spells out.
 - A save is marked as done only once its write has succeeded. Unless it was told to overwrite, that
   write is on condition that the file is still as it was last seen.
 - The plan that's read from a file counts as unsaved exactly when the file is in the old form, or its

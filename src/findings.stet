@@ -189,7 +189,6 @@ pub fn first_saving(plan: Plan, rungs: [Rung], at: Size) -> Saving? {
 
   var without = rungs[at].call
   for rung in at + 1..rungs.size {
-    invariant is_listed(plan.costs, without)
     invariant without == call_without(plan, rungs[at].call, at, rung - 1)
     invariant every done in at + 1..rung { saved_at(plan, rungs, at, done) <= 0 }
 

@@ -114,7 +114,6 @@ pub proof fn adding_changes_no_total(
   }
 
   if with_copy(plan, place, name) returns after {
-    prove is_copy_added(plan, after, place)
     calls_move_down(plan, after, place, meeting, rung)
     cost_the_same(
       plan,

@@ -102,12 +102,7 @@ fn by_name<T: Copy>(names: [Text], items: [T]) -> Map<Text, T> {
   claim every at, name in names { identical(result[name], items[at]) }
 
   var named = Map<Text, T>()
-  for at, name in names {
-    invariant has_only(named, names[..at])
-    invariant every done in 0..at { identical(named[names[done]], items[done]) }
-
-    named[name] = items[at]
-  }
+  for at, name in names { named[name] = items[at] }
 
   named
 }
@@ -226,15 +221,11 @@ fn check_names(stream: Stream, side: Side, names: [Text]) {
   }
 
   for at, name in names {
-    invariant at == 0 or follow_the_rules(names[..at])
-
     if flaw_in_name(name) is some(flaw) {
       fail Flaw { stream, problem: "the name of the {side.name} \"{name}\" {flaw.rule}" }
     }
 
     for earlier in 0..at {
-      invariant every done in 0..earlier { not is_same_name(names[done], name) }
-
       if is_same_name(names[earlier], name) {
         fail Flaw { stream, problem: "the {side.name} \"{name}\" is listed twice" }
       }

@@ -134,7 +134,6 @@ pub proof fn is_unambiguous(named: NamedPlan, one: Plan, other: Plan) {
   costs_are_unambiguous(named.costs.speaker, one.costs.speaker, other.costs.speaker)
   costs_are_unambiguous(named.costs.thumbnails, one.costs.thumbnails, other.costs.thumbnails)
   costs_are_unambiguous(named.costs.screen, one.costs.screen, other.costs.screen)
-  prove one.costs == other.costs
   prove every at in 0..named.steps.size { one.steps[at] == other.steps[at] }
 }
 
@@ -142,8 +141,6 @@ proof fn costs_are_unambiguous(named: NamedCosts, one: StreamCosts, other: Strea
   require named.stands_for(one) and named.stands_for(other)
 
   claim one == other
-
-  prove every at in 0..named.details.size { one.media[at] == other.media[at] }
 }
 
 pub proof fn a_copy_stands_for_the_same(copied: NamedFile, file: NamedFile, saved: Saved) {
@@ -151,20 +148,16 @@ pub proof fn a_copy_stands_for_the_same(copied: NamedFile, file: NamedFile, save
 
   claim copied.stands_for(saved)
 
-  prove copied.plan.costs == file.plan.costs
-
-  copied_costs_stand_for_the_same(
-    copied.plan.costs.voices, file.plan.costs.voices, saved.plan.costs.voices,
-  )
-  copied_costs_stand_for_the_same(
-    copied.plan.costs.speaker, file.plan.costs.speaker, saved.plan.costs.speaker,
-  )
-  copied_costs_stand_for_the_same(
-    copied.plan.costs.thumbnails, file.plan.costs.thumbnails, saved.plan.costs.thumbnails,
-  )
-  copied_costs_stand_for_the_same(
-    copied.plan.costs.screen, file.plan.costs.screen, saved.plan.costs.screen,
-  )
+  // The costs are the only part with Maps, where a copy is equal and not identical.
+  prove every stream: Stream {
+    copied.plan.costs.of(stream).stands_for(saved.plan.costs.of(stream))
+  } by {
+    copied_costs_stand_for_the_same(
+      copied.plan.costs.of(stream),
+      file.plan.costs.of(stream),
+      saved.plan.costs.of(stream),
+    )
+  }
 }
 
 proof fn copied_costs_stand_for_the_same(

@@ -113,7 +113,6 @@ pub proof fn comes_back_as_it_was(saved: Saved) {
     found == Saved { ..saved, is_old: false }
   }
 
-  reads_back(saved)
   if saved.to_json() returns text { is_read_as(text, NamedFile(saved), saved) }
 }
 
