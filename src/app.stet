@@ -125,6 +125,7 @@ fn App.keep_selection_in_plan(edit self) {
 }
 
 // Adds a step below the selected rung, and selects it.
+// allow(slow-guard): each step's level is checked once, and the plan is copied for undo anyway.
 pub fn App.add_step(edit self, step: Step) {
   at = @rung
   @change(plan => plan.steps.insert(at, step))
