@@ -1,7 +1,10 @@
 # Notes
 
 ## Open questions about the spec
-None.
+- Should the settling time put off every change? The ticket that added it says so, but that would break
+  rule 4: a call would stay on a rung that no longer fits, or stay cut off while one does. Rule 4 is kept,
+  so those two changes are made at once, and only a step up from a rung is put off. Changes can therefore
+  still come closer together than the settling time. Putting them off too would mean giving up rule 4.
 
 ## Rules that must always hold
 1. At each speed, the ladder stops at the first rung whose total fits, or reports that none does.
@@ -47,15 +50,24 @@ None.
 - Waste is the speed less the total, below full quality. What's left at full quality is spare, and with
   no call nothing counts as waste.
 - `up_at_kbps` is the total plus the margin, rounded up. The lowest rung has no margin and no wait.
-- A replay may wait before it climbs, so it can be below the first rung that fits.
+- A replay may wait or settle before it climbs, so it can be below the first rung that fits.
+- After a change, a call stays on its rung for the settling time, as long as that rung fits. With 10, a
+  change at 0:36 puts a climb off until 0:46, so 0 and 1 put nothing off. Starting the call isn't a change.
+- A settling call whose rung stops fitting, or that's cut off when a rung fits, moves as it would with no
+  settling time. So with a wait of 0 it can come back above the lowest rung. That change starts the
+  settling time again.
+- A climb that was put off isn't owed, and happens only if it's still called for when the time is up. The
+  wait runs alongside the settling time.
+- The settling time changes no total, no threshold and nothing that the plain ladder does.
 - In a replay, a jump of several rungs is one change, and so is being cut off or coming back. A second is
   held down if the plain ladder would have been on a higher rung.
 - Dead air is counted with the thresholds. It's a second with no call, or on a rung where every stream is
   off or absent from the meeting. A stream that costs nothing is still received.
-- A rung with every stream off still fits, so it has thresholds, and a call on it waits before it climbs.
+- A rung with every stream off still fits, so it has thresholds, and a call on it waits and settles before
+  it climbs.
 - The made-up speeds depend only on the peak speed and the seed, so ladders can be compared on them.
 - Numbers are whole. A cost or the peak speed is at most 4,294,967,295 kbit/s, a count 65,535, and the
-  margin and the wait 255. A comma may only separate thousands.
+  margin, the wait and the settling time 255. A comma may only separate thousands.
 - There's always at least one meeting, and each has a different name that isn't blank. A typed name
   isn't made different by spaces around it, or by how its accents are encoded. Names in a file only have
   to differ in their bytes.
@@ -74,7 +86,8 @@ None.
   save found that something else had changed or removed the file. That lasts until a save succeeds, and
   undo doesn't clear it. A new file's untouched sample isn't unsaved.
 - The file is only looked at when it's opened and at a save, so `q` doesn't notice a change since then.
-  A file is compared by what it means, so a detail or rate that's left out matches the first in its list.
+  A file is compared by what it means, so a detail or rate that's left out matches the first in its list,
+  and a settling time that's left out matches 0. A save always writes the settling time.
 - A file that isn't a valid plan is refused with exit code 1. One whose thresholds don't match its plan
   opens with a notice, and the next save mends it.
 - A file isn't valid if a list breaks the rules above, a cost is missing or left over, or a step names a
