@@ -12,6 +12,10 @@ import ./sample
 pub const old_sample: Text = json.pretty(old_sample_lines.utf8_lossy()) + "\n"
 const old_sample_lines: [u8] = embed "old_sample.json"
 
+// The sample, as the program saved it just before plans had a settling time.
+pub const sample_before_settling: Text = json.pretty(before_settling_lines.utf8_lossy()) + "\n"
+const before_settling_lines: [u8] = embed "sample_before_settling.json"
+
 // Rungs for a test that only looks at their totals.
 pub fn rungs_costing(totals: [Total]) -> List<Rung> {
   call = full_quality(PerStream { voices: 1, speaker: 0, thumbnails: 0, screen: 0 })

@@ -5,7 +5,7 @@ import server/scenarios {
   HostProcess, becomes_true, main_host, read_file, run_command, start_command, write_file,
 }
 import ./driver { down, escape }
-import ./fixtures { old_sample }
+import ./fixtures { old_sample, sample_before_settling }
 import ./plan { Plan }
 import ./sample
 import ./saved { Saved }
@@ -343,6 +343,17 @@ test "an old file's notice also says if its thresholds were out of date" with sc
     program = start()
     press(program, "", "The plan is unsaved until then. The thresholds are out of date too.")
     expect screen(program).contains("in place of high, medium and low")
+  })
+}
+
+test "a file with no settling time has 0, and isn't unsaved for that" with scenarios {
+  scenarios.run(main, autostart: false, () => {
+    write_file("plan.json", sample_before_settling)
+    expect saved_plan()?.caution.settle_seconds == 0
+    program = start()
+    expect screen(program).contains("q quit") and not screen(program).contains("unsaved")
+    program.type_text("q")
+    expect program.wait_for_exit(5s) == 0 and read_file("plan.json") == sample_before_settling
   })
 }
 

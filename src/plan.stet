@@ -18,8 +18,8 @@ fn has_distinct_names(meetings: [Meeting]) -> Bool {
 
 pub type Percent = u8
 
-// How cautious a call is about stepping back up.
-pub data Caution { margin_percent: Percent, wait_seconds: u8 }
+// How cautious a call is about stepping back up. A file may leave the settling time out.
+pub data Caution { margin_percent: Percent, wait_seconds: u8, settle_seconds: u8 = 0 }
 
 // Rung 0 of the ladder is full quality, and rung n is what's left after the first n steps.
 pub data Plan {

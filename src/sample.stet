@@ -9,7 +9,7 @@ pub const starting_plan = Plan {
   steps,
   costs: prices,
   meetings,
-  caution: Caution { margin_percent: 15, wait_seconds: 4 },
+  caution: Caution { margin_percent: 15, wait_seconds: 4, settle_seconds: 0 },
   conditions: Conditions { peak_kbps: 5000, seed: 1 },
 }
 

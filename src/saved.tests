@@ -1,6 +1,6 @@
 import ./connections { Conditions, Connection }
 import ./driver { Driver, down, right }
-import ./fixtures { DrawnPlan }
+import ./fixtures { DrawnPlan, sample_before_settling }
 import ./plan { Caution }
 import ./quality { PerStream, Step, Stream }
 import ./replay { Replay }
@@ -21,10 +21,21 @@ test "a plan that breaks a rule is refused" {
     (`"Team"`, `" "`),
     (`"30 fps": 1500`, `"30 fps": -1`),
     (`"thumbnails": 12`, `"thumbnails": 65536`),
+    (`"settle_seconds": 0`, `"settle_seconds": 256`),
+    (`"settle_seconds": 0`, `"settle_seconds": -1`),
+    (`"settle_seconds": 0`, `"settle_seconds": 2.5`),
     (`"seed": 1`, `"seed": 1, "colour": 2`),
     (`"stream": "screen"`, `"stream": "chat"`),
   )
   expect Saved.from_json(sample_text.replace(was, now)) fails json.Error { .. }
+}
+
+test "the settling time is always written, and changes nothing else in the file" {
+  var plan = sample.starting_plan
+  plan.caution.settle_seconds = each(0, 10, 255)
+  wait = `"wait_seconds": 4`
+  settle = "\"settle_seconds\": {plan.caution.settle_seconds}"
+  expect Saved(plan).to_json() == sample_before_settling.replace(wait, "{wait},\n      {settle}")
 }
 
 test "thresholds go out of date when a cost is edited by hand" {

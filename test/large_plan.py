@@ -45,7 +45,7 @@ def random_plan(rng, levels):
             {"name": f"Room {at}", "counts": {stream: rng.randrange(2**16) for stream in STREAMS}}
             for at in range(MEETINGS)
         ],
-        "caution": {"margin_percent": MARGIN, "wait_seconds": 255},
+        "caution": {"margin_percent": MARGIN, "wait_seconds": 255, "settle_seconds": 255},
         "conditions": {"peak_kbps": 2**32 - 1, "seed": 2**32 - 1},
     }
 
@@ -132,7 +132,9 @@ check_thresholds(plan, saved["thresholds"])
 old_plan = random_plan(random.Random(1), lambda stream, side: OLD_LEVELS)
 for costs in old_plan["costs"].values():
     del costs["details"], costs["rates"]
+del old_plan["caution"]["settle_seconds"]
 saved = saved_from(old_plan, b"names")
 plan = random_plan(random.Random(1), lambda stream, side: saved["plan"]["costs"][stream][side + "s"])
+plan["caution"]["settle_seconds"] = 0
 assert saved["plan"] == plan
 check_thresholds(plan, saved["thresholds"])
