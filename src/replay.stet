@@ -74,14 +74,15 @@ fn plain_course(rungs: [Rung], speeds: [Int]) -> Course {
   speeds.map(speed => first_fit(rungs, speed))
 }
 
-// A call begins on the first rung that fits, and then follows the thresholds.
+// A call begins on the first rung that fits, and then follows the thresholds. After a change it
+// settles, and keeps its rung for as long as that fits.
 fn cautious_course(rungs: [Rung], caution: Caution, speeds: [Int]) -> Course {
   claim result.size == speeds.size
   claim every second, speed in speeds { is_livable(result[second], rungs, speed) }
   claim is_cautious_course(result, rungs, caution, speeds)
 
   thresholds = thresholds_for(rungs, caution.margin_percent)
-  var course = Course(), position: Size? = 0
+  var course = Course(), position: Size? = 0, settled_at = 0
   for second, speed in speeds {
     invariant position is not some(at) or at < thresholds.size or second == 0
     invariant thresholds.is_empty() or rung_at(thresholds, position) == rung_before(course, second)
@@ -96,12 +97,17 @@ fn cautious_course(rungs: [Rung], caution: Caution, speeds: [Int]) -> Course {
       )
     }
 
-    steady = steady_speed(speeds, second, caution.wait_seconds)
-    spec current = position
-    position = next_position(thresholds, position, speed, steady)
-    proof thresholds_give_the_right_move(
-      thresholds, rungs, caution.margin_percent, speed, steady, current, position,
-    )
+    stays = second < settled_at and position is some(at) and thresholds[at].down_below <= speed
+    if not stays {
+      steady = steady_speed(speeds, second, caution.wait_seconds)
+      next = next_position(thresholds, position, speed, steady)
+      proof thresholds_give_the_right_move(
+        thresholds, rungs, caution.margin_percent, speed, steady, position, next,
+      )
+      if second > 0 and next != position { settled_at = second + caution.settle_seconds }
+      position = next
+    }
+
     course.push(position.map(at => thresholds[at].rung))
   }
 

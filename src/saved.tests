@@ -44,13 +44,21 @@ test "thresholds go out of date when a cost is edited by hand" {
 }
 
 // What a calling app would do with the file, written from README.md's words.
-fn follow(rungs: [SavedRung], wait_seconds: Int, speeds: [Int]) -> List<Size?> {
-  var course = List<Size?>(), at = 0
+fn follow(rungs: [SavedRung], caution: Caution, speeds: [Int]) -> List<Size?> {
+  var course = List<Size?>(), at = 0, last_change: Int? = none
   for second, speed in speeds {
+    was = at
+    is_settling = last_change is some(changed) and second - changed < caution.settle_seconds
+    if is_settling and at < rungs.size and speed >= rungs[at].down_below_kbps {
+      course.push(rungs[at].rung)
+      continue
+    }
+
     while at < rungs.size and speed < rungs[at].down_below_kbps { at += 1 }
     if at == rungs.size and speed >= rungs[at - 1].up_at_kbps { at -= 1 }
-    recent = speeds[max(second - wait_seconds, 0)..second + 1]
+    recent = speeds[max(second - caution.wait_seconds, 0)..second + 1]
     while at > 0 and recent.all(each => each >= rungs[at - 1].up_at_kbps) { at -= 1 }
+    if second > 0 and at != was { last_change = second }
     course.push(rungs.get(at)?.rung)
   }
 
@@ -63,7 +71,7 @@ fn expect_file_to_match_replay(plan: Plan, speeds: [Int]) {
   for at, meeting in plan.meetings {
     rungs = rungs_for(plan, meeting)
     expect in_file[at].rungs.all(entry => entry.receives == rungs[entry.rung].call)
-    expect follow(in_file[at].rungs, plan.caution.wait_seconds, speeds)
+    expect follow(in_file[at].rungs, plan.caution, speeds)
       == Replay(rungs, plan.caution, speeds).cautious
   }
 }
@@ -71,10 +79,9 @@ fn expect_file_to_match_replay(plan: Plan, speeds: [Int]) {
 test "an app that follows the sample's thresholds does what was replayed" (
   connection: Connection,
   seed: u32,
-  margin_percent: u8,
-  wait_seconds: u8,
+  caution: Caution,
 ) {
-  plan = Plan { ..sample.starting_plan, caution: Caution { margin_percent, wait_seconds } }
+  plan = Plan { ..sample.starting_plan, caution }
   expect_file_to_match_replay(plan, connection.speeds(Conditions { ..plan.conditions, seed }))
 }
 
@@ -111,7 +118,7 @@ test "after edits, each meeting's Replay and Thresholds pages show what would be
   for connection in Connection.all {
     speeds = connection.speeds(Conditions { peak_kbps: 6000, seed: 2 })
     plain = speeds.map(speed => in_file.first_where(entry => entry.down_below_kbps <= speed)?.rung)
-    followed = follow(in_file, 7, speeds)
+    followed = follow(in_file, Caution { margin_percent: 40, wait_seconds: 7 }, speeds)
     held = List.filled_by(speeds.size, at => followed[at] != plain[at]).count(is_held => is_held)
     dead_air = followed.count(rung => rung is none)  // Each of these rungs has a voice.
     changes = "{count_changes(plain)} {count_changes(followed)}"
@@ -142,7 +149,7 @@ test "the Replay page counts the seconds in which an app that follows the file g
   in_file = Saved(plan).thresholds[0].rungs
   live = in_file.filter(entry => Stream.all.any(stream => entry.receives.of(stream).count > 0))
   for connection in Connection.all {
-    followed = follow(in_file, plan.caution.wait_seconds, connection.speeds(plan.conditions))
+    followed = follow(in_file, plan.caution, connection.speeds(plan.conditions))
     silent = followed.count(rung => not live.any(entry => entry.rung == rung))
     expect lines.any(line => line.starts_with(connection.title) and line.ends_with(" {silent} s"))
   }
