@@ -14,6 +14,7 @@ pub type Field =
   | name_of_level_copy(Place)
   | margin
   | wait
+  | settle
   | peak
   // These three belong to the meeting that's passed to the field's methods.
   | count(Stream)
@@ -31,6 +32,7 @@ pub fn Field.title(self, costs: Costs) -> Text {
     :name_of_level_copy(place) => "A name for the copy of {words.level(costs, place)}"
     :margin => "Margin for stepping up, in percent"
     :wait => "Wait before stepping up, in seconds"
+    :settle => "Settling time after a change, in seconds"
     :peak => "Peak speed of the made-up connections, in kbit/s"
     :count(stream) => "{words.stream_name(stream)}, how many are received"
     :name => "The meeting's name"
@@ -48,6 +50,7 @@ pub fn Field.value_in(self, plan: Plan, meeting: Size) -> Text {
     :overhead(stream, rate) => plan.costs.of(stream).overhead[rate]
     :margin => plan.caution.margin_percent
     :wait => plan.caution.wait_seconds
+    :settle => plan.caution.settle_seconds
     :peak => plan.conditions.peak_kbps
     :count(stream) => plan.meetings[meeting].counts.of(stream)
     :name => return plan.meetings[meeting].name
@@ -77,6 +80,7 @@ pub fn Field.set(self, edit plan: Plan, meeting: Size, typed: Str) {
     }
     :margin => plan.caution.margin_percent = u8(parse_number(typed, u8.max_value()))
     :wait => plan.caution.wait_seconds = u8(parse_number(typed, u8.max_value()))
+    :settle => plan.caution.settle_seconds = u8(parse_number(typed, u8.max_value()))
     :peak => plan.conditions.peak_kbps = parse_kbps(typed)
     :count(stream) => {
       plan.meetings[meeting].counts.of(stream) = Count(parse_number(typed, u16.max_value()))

@@ -346,6 +346,42 @@ test "an old file's notice also says if its thresholds were out of date" with sc
   })
 }
 
+test "a new settling time is unsaved until it's undone, and moves no threshold" with scenarios {
+  scenarios.run(main, autostart: false, () => {
+    program = start()
+    press(program, "s", "Saved")
+    press(program, "7t10\r", "unsaved")
+    expect screen(program).words().list().join(" ").contains("4 Speaker to 360p 736 847")
+    press(program, "6", "Dead air")
+    expect screen(program).contains("Settling: 10 s.")
+    press(program, "u", "Settling: 0 s.")
+    expect not screen(program).contains("unsaved")
+  })
+}
+
+test "a settling time is saved and comes back, and a file with 256 is refused" with scenarios {
+  scenarios.run(main, autostart: false, () => {
+    first = start()
+    press(first, "7t10\rs", "Saved")
+    first.type_text("q")
+    expect first.wait_for_exit(5s) == 0
+    contents = read_file("plan.json") else panic("nothing was saved")
+    file = json.parse(contents)
+    expect file.at("plan").at("caution").at("settle_seconds").int() == 10
+    expect file.at("thresholds").json() == json.parse(file_with(15)).at("thresholds").json()
+
+    second = start()
+    expect screen(second).contains("q quit") and not screen(second).contains("unsaved")
+    press(second, "7", "Settling: 10 s.")
+    second.type_text("q")
+    expect second.wait_for_exit(5s) == 0
+
+    write_file("plan.json", contents.replace(`"settle_seconds": 10`, `"settle_seconds": 256`))
+    refused = run_command("plan.json")
+    expect refused.exit_code == 1 and refused.stderr.contains("plan.caution.settle_seconds")
+  })
+}
+
 test "a file with no settling time has 0, and isn't unsaved for that" with scenarios {
   scenarios.run(main, autostart: false, () => {
     write_file("plan.json", sample_before_settling)

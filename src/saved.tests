@@ -103,7 +103,7 @@ fn count_changes(course: [Size?]) -> Int { course.chunks_by(rung => rung).size -
 test "after edits, each meeting's Replay and Thresholds pages show what would be saved" {
   meeting = each(0..sample.starting_plan.meetings.size)
   var driver = Driver.new()
-  replay_screen = driver.press("{down.repeat(4)}x6m40\rw7\rp6000\rn{right.repeat(meeting)}")
+  replay_screen = driver.press("{down.repeat(4)}x6m40\rw7\rt12\rp6000\rn{right.repeat(meeting)}")
   thresholds_screen = driver.press("7")
   plan = driver.app.plan
   in_file = Saved(plan).thresholds[meeting].rungs
@@ -118,7 +118,8 @@ test "after edits, each meeting's Replay and Thresholds pages show what would be
   for connection in Connection.all {
     speeds = connection.speeds(Conditions { peak_kbps: 6000, seed: 2 })
     plain = speeds.map(speed => in_file.first_where(entry => entry.down_below_kbps <= speed)?.rung)
-    followed = follow(in_file, Caution { margin_percent: 40, wait_seconds: 7 }, speeds)
+    followed =
+      follow(in_file, Caution { margin_percent: 40, wait_seconds: 7, settle_seconds: 12 }, speeds)
     held = List.filled_by(speeds.size, at => followed[at] != plain[at]).count(is_held => is_held)
     dead_air = followed.count(rung => rung is none)  // Each of these rungs has a voice.
     changes = "{count_changes(plain)} {count_changes(followed)}"

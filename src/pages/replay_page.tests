@@ -79,3 +79,21 @@ test "a voice that costs nothing isn't dead air" {
   expect driver.app.rungs()[16].total == 0
   expect dead_air(driver.press("6")) == ["0 s", "0 s", "0 s", "0 s", "0 s"]
 }
+
+test "the counts and the chart follow the settling time" {
+  var driver = Driver.new()
+  driver.app.second = 51
+  before = driver.press("6{right}{right}{down}{down}")
+  expect before.contains("Shared line 12 16 91 s 0 s")
+  expect marks(before, "thresholds").contains("▲·▲")
+
+  after = driver.press("t10\r")
+  expect after.contains("Shared line 12 14 135 s 0 s")
+  expect after.contains("rung 3, Screen to 5 fps, though 0 fits")
+  expect marks(after, "thresholds").contains("▲{"·".repeat(13)}▲")
+  expect marks(after, "plain") == marks(before, "plain")
+}
+
+fn marks(screen: Str, label: Str) -> Text {
+  copy (screen.lines().first_where(line => line.starts_with(label)) else panic("no {label} line"))
+}
