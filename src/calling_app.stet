@@ -1,22 +1,37 @@
-// What a calling app does with the saved file, written from README.md's three rules, and the proof
+// What a calling app does with the saved file, written from README.md's four rules, and the proof
 // that it's what the replay did. None of this is built.
 part of saved
 
 import ./replay {
-  Replay, is_cautious_course, only_one_move_is_right, rung_at, rung_before, steady_speed,
-  thresholds_give_the_right_move,
+  Replay, is_cautious_course, is_end_of_settling, is_settling, only_one_move_is_right, rung_at,
+  rung_before, steady_speed, thresholds_give_the_right_move,
 }
 import ./plan { Caution }
 import ./thresholds { is_next_position }
 
-// The app's place in `rungs` when it has seen these speeds. Below the last rung there's no call.
-spec fn place_after(rungs: [SavedRung], wait_seconds: u8, speeds: [Int]) -> Int {
-  claim 0 <= result <= rungs.size
+// The app's place in the saved rungs, and the first second in which it's no longer settling. Below
+// the last rung there's no call.
+spec data CallingApp { place: Int, settled_at: Int }
 
-  speed = speeds.last() else return 0
-  before = place_after(rungs, wait_seconds, speeds[..speeds.size - 1])
-  place = come_back(rungs, go_down(rungs, before, speed), speed)
-  go_up(rungs, place, speeds[max(speeds.size - 1 - wait_seconds, 0)..])
+spec fn app_after(rungs: [SavedRung], caution: Caution, speeds: [Int]) -> CallingApp {
+  claim 0 <= result.place <= rungs.size
+
+  speed = speeds.last() else return CallingApp { place: 0, settled_at: 0 }
+  second = speeds.size - 1
+  before = app_after(rungs, caution, speeds[..second])
+  if stays(rungs, before, second, speed) { return before }
+
+  lowered = come_back(rungs, go_down(rungs, before.place, speed), speed)
+  place = go_up(rungs, lowered, speeds[max(second - caution.wait_seconds, 0)..])
+  is_change = second > 0 and place != before.place
+  CallingApp {
+    place,
+    settled_at: if is_change { second + caution.settle_seconds } else { before.settled_at },
+  }
+}
+
+spec fn stays(rungs: [SavedRung], app: CallingApp, second: Int, speed: Int) -> Bool {
+  second < app.settled_at and rungs.get(app.place) is some(rung) and speed >= rung.down_below_kbps
 }
 
 spec fn go_down(rungs: [SavedRung], place: Int, speed: Int) -> Int {
@@ -60,7 +75,7 @@ pub proof fn an_app_does_what_was_replayed(plan: Plan, meeting: Size, speeds: [I
   spec in_file = Saved(plan).thresholds[meeting].rungs
   spec rungs = rungs_for(plan, plan.meetings[meeting])
   spec replayed = Replay(rungs, plan.caution, speeds).cautious
-  claim in_file.get(place_after(in_file, plan.caution.wait_seconds, speeds[..second + 1]))?.rung
+  claim in_file.get(app_after(in_file, plan.caution, speeds[..second + 1]).place)?.rung
     == replayed[second]
 
   keeps_to_the_course(in_file, rungs, plan.caution, speeds, replayed, second + 1)
@@ -78,18 +93,23 @@ proof fn keeps_to_the_course(
   require are_thresholds_of(thresholds_in(in_file), rungs, caution.margin_percent)
   require is_cautious_course(course, rungs, caution, speeds)
 
-  claim in_file.get(place_after(in_file, caution.wait_seconds, speeds[..seen]))?.rung
-    == rung_before(course, seen)
+  spec app = app_after(in_file, caution, speeds[..seen])
+  claim in_file.get(app.place)?.rung == rung_before(course, seen)
+  claim is_end_of_settling(app.settled_at, course, seen, caution.settle_seconds)
 
   if seen == 0 { return }
   second = seen - 1
   keeps_to_the_course(in_file, rungs, caution, speeds, course, second)
 
+  before = app_after(in_file, caution, speeds[..second])
+  prove (second < before.settled_at) == is_settling(course, second, caution.settle_seconds)
+  if stays(in_file, before, second, speeds[second]) { return }
+
   thresholds = thresholds_in(in_file)
   (margin, speed) = (caution.margin_percent, speeds[second])
   steady = steady_speed(speeds, second, caution.wait_seconds)
-  current = position_of(in_file, place_after(in_file, caution.wait_seconds, speeds[..second]))
-  next = position_of(in_file, place_after(in_file, caution.wait_seconds, speeds[..seen]))
+  current = position_of(in_file, before.place)
+  next = position_of(in_file, app.place)
 
   // The app looks at every recent speed, and the replay only at the slowest.
   prove every rung in in_file {
@@ -100,7 +120,7 @@ proof fn keeps_to_the_course(
   // The last rung is the cheapest, so a call that's below it meets none of the thresholds.
   prove every each in thresholds { in_file[in_file.size - 1].up_at_kbps <= each.down_below }
 
-  // The app's three rules make one right move, and there's no other.
+  // The app's first three rules make one right move, and there's no other.
   prove is_next_position(thresholds, current, speed, steady, next)
   thresholds_give_the_right_move(thresholds, rungs, margin, speed, steady, current, next)
   only_one_move_is_right(

@@ -86,16 +86,8 @@ fn cautious_course(rungs: [Rung], caution: Caution, speeds: [Int]) -> Course {
   for second, speed in speeds {
     invariant position is not some(at) or at < thresholds.size or second == 0
     invariant thresholds.is_empty() or rung_at(thresholds, position) == rung_before(course, second)
-    invariant every done in 0..second {
-      is_right_move(
-        rungs,
-        caution.margin_percent,
-        speeds[done],
-        steady_speed(speeds, done, caution.wait_seconds),
-        rung_before(course, done),
-        course[done],
-      )
-    }
+    invariant is_end_of_settling(settled_at, course, second, caution.settle_seconds)
+    invariant every done in 0..second { is_right_second(course, rungs, caution, speeds, done) }
 
     stays = second < settled_at and position is some(at) and thresholds[at].down_below <= speed
     if not stays {
@@ -134,17 +126,49 @@ pub spec fn is_cautious_course(
   caution: Caution,
   speeds: [Int],
 ) -> Bool {
-  course.size == speeds.size and every second, speed in speeds {
-    steady = steady_speed(speeds, second, caution.wait_seconds)
-    is_right_move(
-      rungs,
-      caution.margin_percent,
-      speed,
-      steady,
-      rung_before(course, second),
-      course[second],
-    )
+  course.size == speeds.size
+    and every second in 0..speeds.size { is_right_second(course, rungs, caution, speeds, second) }
+}
+
+// A call that's settling stays on its rung if that fits. Any other makes the usual move.
+spec fn is_right_second(
+  course: [Size?],
+  rungs: [Rung],
+  caution: Caution,
+  speeds: [Int],
+  second: Size,
+) -> Bool {
+  if second >= min(course.size, speeds.size) { return false }
+  (from, to, speed) = (rung_before(course, second), course[second], speeds[second])
+  if is_settling(course, second, caution.settle_seconds) and fits(from, rungs, speed) {
+    return to == from
   }
+
+  steady = steady_speed(speeds, second, caution.wait_seconds)
+  is_right_move(rungs, caution.margin_percent, speed, steady, from, to)
+}
+
+pub spec fn is_settling(course: [Size?], second: Int, settle_seconds: u8) -> Bool {
+  any earlier in 0..second {
+    is_change(course, earlier) and second < earlier + settle_seconds
+  }
+}
+
+// Starting the call isn't a change.
+spec fn is_change(course: [Size?], second: Int) -> Bool {
+  0 < second < course.size and course[second] != course[second - 1]
+}
+
+// `end` is a settling time after the last change in the first `seen` seconds, or 0 if there's none.
+pub spec fn is_end_of_settling(end: Int, course: [Size?], seen: Int, settle_seconds: u8) -> Bool {
+  last = end - settle_seconds
+  (end == 0 or (last < seen and is_change(course, last))) and every second in 0..seen {
+    if is_change(course, second) { second <= last }
+  }
+}
+
+spec fn fits(rung: Size?, rungs: [Rung], speed: Int) -> Bool {
+  rung is some(at) and at < rungs.size and rungs[at].total <= speed
 }
 
 // A call begins by trying full quality.
@@ -152,8 +176,8 @@ pub spec fn rung_before(course: [Size?], second: Int) -> Size? {
   if 0 < second <= course.size { course[second - 1] } else { 0 }
 }
 
-// What a call does in one second. This is stated from the rungs' totals, and not from the
-// thresholds, so that it checks those too.
+// The usual move in one second. This is stated from the rungs' totals, and not from the thresholds,
+// so that it checks those too.
 pub spec fn is_right_move(
   rungs: [Rung],
   margin: Percent,
@@ -291,7 +315,41 @@ pub proof fn only_slowing_lowers_a_call(
   claim if course[second - 1] is some(was) { course[second] is some(rung) and rung <= was }
 }
 
+// Changes don't come in bursts: a second one within the settling time is only ever made to leave a
+// rung that no longer fits, or to bring back a call that was cut off.
+pub proof fn only_a_forced_change_comes_early(
+  rungs: [Rung],
+  caution: Caution,
+  speeds: [Int],
+  first: Size,
+  next: Size,
+) {
+  require 0 < first < next < first + caution.settle_seconds and next < speeds.size
+
+  spec course = Replay(rungs, caution, speeds).cautious
+  claim if course[first] != course[first - 1] and course[next] != course[next - 1] {
+    course[next - 1] is not some(left) or rungs[left].total > speeds[next]
+  }
+}
+
+// With a settling time of 0 or 1, every second has the usual move.
+pub proof fn a_short_settling_time_puts_nothing_off(
+  rungs: [Rung],
+  caution: Caution,
+  speeds: [Int],
+) {
+  require caution.settle_seconds <= 1
+
+  spec course = Replay(rungs, caution, speeds).cautious
+  claim every second, speed in speeds {
+    steady = steady_speed(speeds, second, caution.wait_seconds)
+    from = rung_before(course, second)
+    is_right_move(rungs, caution.margin_percent, speed, steady, from, course[second])
+  }
+}
+
 pub proof fn no_caution_is_the_plain_ladder(rungs: [Rung], speeds: [Int]) {
-  spec replayed = Replay(rungs, Caution { margin_percent: 0, wait_seconds: 0 }, speeds)
+  spec caution = Caution { margin_percent: 0, wait_seconds: 0, settle_seconds: 0 }
+  spec replayed = Replay(rungs, caution, speeds)
   claim replayed.cautious == replayed.plain
 }

@@ -75,6 +75,17 @@ fn meeting_thresholds(plan: Plan, meeting: Meeting) -> MeetingThresholds {
   }
 }
 
+// The settling time changes no total, no threshold and nothing that the plain ladder does.
+pub proof fn settling_leaves_the_ladder_alone(plan: Plan, settle_seconds: u8, speeds: [Int]) {
+  spec other = Plan { ..plan, caution: Caution { ..plan.caution, settle_seconds } }
+  claim Saved(other).thresholds == Saved(plan).thresholds
+  claim every meeting in plan.meetings { rungs_for(other, meeting) == rungs_for(plan, meeting) }
+  claim every meeting in plan.meetings {
+    Replay(rungs_for(other, meeting), other.caution, speeds).plain
+      == Replay(rungs_for(plan, meeting), plan.caution, speeds).plain
+  }
+}
+
 // A plan that was edited outside the program may no longer match its thresholds.
 pub fn Saved.is_up_to_date(self) -> Bool { @thresholds == Saved(@plan).thresholds }
 
