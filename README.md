@@ -24,8 +24,8 @@ or a save found that something else had changed the file.
 | 3 Meetings | How many of each stream one person receives | Arrows, Enter to change one, `a` copies, `r` renames, `x` removes |
 | 4 Speeds | What's received at every speed, and the capacity that's left unused | ↑↓ speed, ←→ meeting |
 | 5 Call | A moving sketch of the call at one speed, and its bill | ↑↓ speed, ←→ meeting, Enter to type a speed |
-| 6 Replay | The quality changes on five made-up connections, with the thresholds and without, and the dead air, which is time with nothing received | ↑↓ connection, ←→ meeting, Space plays, `,` and `.` step, `m` margin, `w` wait, `p` peak speed, `n` new seed |
-| 7 Thresholds | The speeds that will be saved | ←→ meeting, `m` margin, `w` wait |
+| 6 Replay | The quality changes on five made-up connections, with the thresholds and without, and the dead air, which is time with nothing received | ↑↓ connection, ←→ meeting, Space plays, `,` and `.` step, `m` margin, `w` wait, `t` settling time, `p` peak speed, `n` new seed |
+| 7 Thresholds | The speeds that will be saved | ←→ meeting, `m` margin, `w` wait, `t` settling time |
 
 ## Levels
 Each stream has a list of details and a list of rates, with one to eight levels in each, best first. Only
@@ -73,7 +73,7 @@ The file is JSON. `plan` has all that you entered, and it's all that you need to
     "meetings": [
       {"name": "Team", "counts": {"voices": 3, "speaker": 1, "thumbnails": 6, "screen": 0}}
     ],
-    "caution": {"margin_percent": 15, "wait_seconds": 4},
+    "caution": {"margin_percent": 15, "wait_seconds": 4, "settle_seconds": 10},
     "conditions": {"peak_kbps": 5000, "seed": 1}
   }
 }
@@ -82,7 +82,8 @@ The file is JSON. `plan` has all that you entered, and it's all that you need to
 `details` and `rates` give the order. `media` has a cost for each detail at each rate, and `overhead` one
 for each rate. A step's `cut` names a level, or says how many copies to `keep`. A file is refused, with
 exit code 1, if a list breaks the rules for levels, a cost is missing or left over, or a step names a level
-that its list lacks.
+that its list lacks. `settle_seconds`, the settling time, is a whole number from 0 to 255, and is 0 if it's
+left out.
 
 A file from before levels had names, with `high`, `medium` and `low`, still opens. The next save writes
 the sample's names in their place, so an app that reads those words has to change with it.
@@ -95,9 +96,20 @@ at, highest first. Each has `down_below_kbps`, `up_at_kbps` and what a person `r
 2. With no call, it comes back to the last rung as soon as the speed reaches that rung's `up_at_kbps`.
 3. It goes up while the speed has been at least the next rung's `up_at_kbps` in this second, and in
    the `plan.caution.wait_seconds` before it.
+4. After a change it settles for `plan.caution.settle_seconds`: with 10, a change at 0:36 has it settling
+   up to 0:45, and free at 0:46. While it's settling, it skips rules 1 to 3 in any second that it begins on
+   a rung whose `down_below_kbps` the speed still reaches. A skipped second still counts toward rule 3's
+   wait, and a skipped climb isn't owed.
+
+A change is any second but the first that ends on another rung than it began on, or in which the call is cut
+off or comes back. Each one starts the settling time again.
+
+**Settling only puts off a step up.** A call whose rung stops fitting still goes down at once, and one that
+was cut off still comes back at once, by rules 1 to 3. Otherwise it would use more than the connection has,
+or have no call while a rung fits. So those changes can come sooner than the settling time.
 
 ## What's proved
-For any ladder, levels, costs, meeting, margin, wait and speeds:
+For any ladder, levels, costs, meeting, margin, wait, settling time and speeds:
 
 **The ladder**
 - At each speed, the ladder stops at the first rung whose total fits, and reports that none does only
@@ -133,16 +145,20 @@ For any ladder, levels, costs, meeting, margin, wait and speeds:
   with every stream off costs nothing, so it always fits.
 - It steps down only when its rung no longer fits, and then to the first that does. So it gets worse
   only when the connection does.
-- It climbs only with its margin and its wait, except when it comes back to the lowest rung, and it's
-  never left below a rung that it has earned. So a rung that didn't fit isn't back within the wait,
-  unless it's the lowest. With no margin and no wait, it does what the plain ladder does.
+- It climbs only with its margin and its wait, except when it comes back to the lowest rung. So a rung
+  that didn't fit isn't back within the wait, unless it's the lowest. With no margin, wait or settling time,
+  it does what the plain ladder does.
+- For the settling time after a change, it keeps its rung as long as that fits. So a second change within
+  that time only ever leaves a rung that doesn't fit, or brings back a call that was cut off.
+- Apart from that, it's never left below a rung that it has earned. A settling time of 0 or 1 puts nothing off.
+- The settling time changes no total, no threshold and nothing that the plain ladder does.
 - The counts of changes, with the thresholds and without, and of seconds held down are exact.
 - Dead air is exactly the seconds, with the thresholds, in which no stream is received, whatever it costs.
 
 **The file**
 - It has the plan, and those thresholds for every meeting. Each rung `receives` what the ladder gives
   there, whose total is its `down_below_kbps`. Steps, costs and `receives` have their levels' names.
-- An app that follows the three rules above is on the replay's rung in every second.
+- An app that follows the four rules above is on the replay's rung in every second.
 - A save writes the current plan with its thresholds, and nothing else writes a file. What it writes
   reads back as the same plan, whatever the levels are named.
 - If the rest of a file is valid, it's refused exactly when a list breaks the rules, a cost is missing or
@@ -159,7 +175,7 @@ For any ladder, levels, costs, meeting, margin, wait and speeds:
   the answer in the right words and place, is only tested. So are the lines of the bill, that `q` and
   Ctrl-C go through the question about unsaved changes, that only a save clears what's known of the file,
   and that a save is told to overwrite only after you answer `y`.
-- The calling app in the proof is a model of the three rules, in src/calling_app.stet.
+- The calling app in the proof is a model of the four rules, in src/calling_app.stet.
 - They stop at the library's calls to read and write the file. That it's the right file, that a change
   by something else is noticed, and that a save is all or nothing are only tested: with another writer,
   two runs at once, a failing disk and a power cut. A change that another program makes in the instant
@@ -167,8 +183,9 @@ For any ladder, levels, costs, meeting, margin, wait and speeds:
 
 ## What else is only tested
 Other editing, undo, that a key changes the marked level, the charts and the drawing of the sketch, and the
-made-up connections. So are what makes a level's name acceptable, reading a file in the old form or
-thresholds that were edited by hand, refusing a file that isn't a plan, and the words of notices and refusals.
+made-up connections. So are what makes a level's name acceptable, reading a file in the old form, one with
+no settling time or thresholds that were edited by hand, refusing a file that isn't a plan, and the words of
+notices and refusals.
 Numbers' ranges and the names of meetings and levels are checked at run time, as they're typed or read.
 
 ## The code
