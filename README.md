@@ -121,16 +121,18 @@ For any ladder, levels, costs, meeting, margin, wait, settling time and speeds:
 **Levels**
 - Adding, renaming, moving or removing a level does just that to its list. Every other cost and step stays
   with its level, and a copy has its original's costs.
-- Removing a level removes exactly the steps that name it, and as many as were counted for the question.
+- Removing a level leaves no step that names it, and takes away as many steps as its question says. That
+  all the other steps are kept, in their order, is only tested.
 - Adding or renaming a level changes no rung's total, in any meeting.
 - Of the sketch's three looks, a list's first level gets the best, the last of several gets the worst, and a
   lower level never gets a better one than a higher.
 
 **Waste and useless steps**
-- The bands of speeds agree with the ladder and leave no gap.
-- Below full quality, waste is the speed less the rung's total. The most that's given for a band, or
-  for a meeting, is wasted at some speed, and no speed there wastes more. The speed that anything better
-  needs is the slowest that gets more.
+- The range of speeds that's given for each rung is exactly where the ladder stops at it, and the ranges
+  leave no gap.
+- Below full quality, waste is the speed less the rung's total. The most waste that's given for a rung, or
+  for a meeting, is exact.
+- The speed in "Anything better needs…" is the slowest that gets a higher rung.
 - A step's saving or extra cost is the difference of its two totals, and the reason that's given for
   saving nothing is true.
 - A step is called useless exactly when, in every meeting, its rung costs no less than the one above, and
@@ -145,12 +147,14 @@ For any ladder, levels, costs, meeting, margin, wait, settling time and speeds:
   with every stream off costs nothing, so it always fits.
 - It steps down only when its rung no longer fits, and then to the first that does. So it gets worse
   only when the connection does.
-- It climbs only with its margin and its wait, except when it comes back to the lowest rung. So a rung
-  that didn't fit isn't back within the wait, unless it's the lowest. With no margin, wait or settling time,
-  it does what the plain ladder does.
+- It climbs to a rung only once the speed has covered that rung's total and margin for the whole wait. So a
+  rung that didn't fit isn't back within the wait. The lowest rung is the exception, and needs no margin
+  or wait.
+- Unless it's settling, it climbs as soon and as far as the margin and the wait allow.
 - For the settling time after a change, it keeps its rung as long as that fits. So a second change within
   that time only ever leaves a rung that doesn't fit, or brings back a call that was cut off.
-- Apart from that, it's never left below a rung that it has earned. A settling time of 0 or 1 puts nothing off.
+- A settling time of 0 or 1 puts nothing off. With no margin, wait or settling time, a call does what the
+  plain ladder does, which is to take the first rung that fits in every second.
 - The settling time changes no total, no threshold and nothing that the plain ladder does.
 - The counts of changes, with the thresholds and without, and of seconds held down are exact.
 - Dead air is exactly the seconds, with the thresholds, in which no stream is received, whatever it costs.
@@ -165,27 +169,33 @@ For any ladder, levels, costs, meeting, margin, wait, settling time and speeds:
   left over, or a step's level isn't listed. Otherwise it's read as the plan that it spells out.
 - A save is marked as done only once its write has succeeded. Unless it was told to overwrite, that
   write is on condition that the file is still as it was last seen.
-- The plan that's read from a file counts as unsaved exactly when the file is in the old form, or its
-  thresholds aren't those that a save would write. When a save finds that the file has changed, the plan counts as unsaved, as would any other.
-- Asking to quit with an unsaved plan opens the question, and doesn't quit.
+- A plan that has just been read counts as unsaved exactly when its file is in the old form, or has
+  other thresholds than a save would write. A plan also counts as unsaved once a save finds that the file
+  has changed.
+- While the plan counts as unsaved, asking to quit opens "Save your changes?", and doesn't quit. That an
+  edit makes the plan unsaved is only tested. So is that it stays unsaved for as long as it should.
 
 ## Where the proofs stop
-- They're about calls that return, and don't rule out a panic.
+- They don't rule out a panic or a hang.
 - They stop before the screens and keys. That a page asks about the right plan and meeting, and shows
   the answer in the right words and place, is only tested. So are the lines of the bill, that `q` and
-  Ctrl-C go through the question about unsaved changes, that only a save clears what's known of the file,
-  and that a save is told to overwrite only after you answer `y`.
+  Ctrl-C go through the question about unsaved changes, and that a save is told to overwrite only after
+  you answer `y`.
 - The calling app in the proof is a model of the four rules, in src/calling_app.stet.
-- They stop at the library's calls to read and write the file. That it's the right file, that a change
+- That the program starts with the plan in your file, and with the sample only if there's no file, is only
+  tested.
+- They stop where the library reads and writes the file. That it's the right file, that a change
   by something else is noticed, and that a save is all or nothing are only tested: with another writer,
   two runs at once, a failing disk and a power cut. A change that another program makes in the instant
   before the write can be missed.
 
 ## What else is only tested
-Other editing, undo, that a key changes the marked level, the charts and the drawing of the sketch, and the
-made-up connections. So are what makes a level's name acceptable, reading a file in the old form, one with
-no settling time or thresholds that were edited by hand, refusing a file that isn't a plan, and the words of
-notices and refusals.
+- Editing anything but the lists of levels, undo, and that a key changes the marked level.
+- What makes a level's name acceptable.
+- The charts, the drawing of the sketch, the made-up connections, and the words of notices and refusals.
+- Reading a file that's in the old form, has no settling time, or has thresholds that were edited by hand.
+- Refusing a file that isn't a plan.
+
 Numbers' ranges and the names of meetings and levels are checked at run time, as they're typed or read.
 
 ## The code
