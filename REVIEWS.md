@@ -1,5 +1,46 @@
 # Reviews
 
+## 2027-01-09, a second look (6da4bfa)
+**One bug found.**
+
+### A save that finds the file gone with its folder leaves the plan marked as saved
+- **Input:** Run `mkdir w; tmp/main w/plan.json`. Type `7`, `m`, `40`, Enter and `s`. In another terminal, run
+  `rm -r w`. Press `s` again, and then `q`.
+- **Right answer:** The plan shows as unsaved, and `q` asks "Save your changes?". NOTES.md says that a plan is
+  unsaved once "a save found that something else had changed or removed the file", until a save succeeds, and
+  that undo doesn't clear it. That's what happens if only `w/plan.json` is removed.
+- **What it did:** `s` said `Not saved: "w/plan.json": no such file or folder`, until the next key. "unsaved"
+  never showed, and `q` quit at once with exit code 0, so the only copy of the plan was lost. Ctrl-C doesn't ask
+  either. An edit before that save shows "unsaved", but `u` clears it.
+
+`q` also quits at once after a save finds that the folder was renamed or replaced by a file, or that the file was
+replaced by a folder, a pipe or a link to itself. This differs from item 4 of the review below, in which no save
+has looked at the file. The plan could still have been rescued: after `mkdir w`, `s` and `y` write it.
+
+### For the owner to decide
+The four items in the review below still stand. There's one more, which loses nothing:
+
+- **Some damage to `thresholds` gets a good plan refused,** with exit code 1, though a save would mend it. That
+  happens with a `down_below_kbps` of -1, and with an unknown name in the `receives` of a file in the old form.
+  An `up_at_kbps` of -1, or an unknown name in today's form, only gives the notice. Should they all open?
+
+### What was tried
+All of it was on the built program, in a terminal, and nothing else went wrong.
+- **What the pages say:** 200 random plans at 80 by 24, against a separate model. That covered each step's marks
+  and explanation, the ranges, the waste, the bill, the tiles' titles, the thresholds and the replay's line for a
+  second. The only differences were long lines that end in "…", as the review below found.
+- **What the keys do:** 160 runs of 400 edits, moves, saves and undos, with up to 300 keys sent at once. Each saved
+  exactly the plan that a separate model gave. 10,000 edits took 5 s, and so did undoing them.
+- **Replays:** the chart's marks against the counts of changes in 200, and the counts in the ticket's cases 1 to 5.
+  Playing to the end, and through a save, a resize and a question.
+- **Saving:** three runs at the same instant, 60 times, where one always won and the others were asked. A change
+  that kept the file's size and time, a limit on a file's size, its mode, and odd paths. A save leaves another
+  hard link to the file with the old plan.
+- **Files by hand:** README.md's example, two cuts in one step, fractions, nulls, missing and extra streams,
+  reordered lists and fields, and a file that's half in the old form.
+- **The terminal:** Ctrl-Z while typing a name, four signals, a hang-up, no terminal, no color, and pastes
+  outside a question.
+
 ## 2027-01-09, after the settling time (d35cb97)
 **No bug found.**
 
