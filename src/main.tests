@@ -1,4 +1,5 @@
 // These tests run the real main on a simulated machine.
+import io
 import json
 import extra/tui
 import server/scenarios {
@@ -22,8 +23,8 @@ fn press(program: HostProcess, keys: Str, expected: Str) {
   expect becomes_true(5s, () => screen(program).contains(expected))
 }
 
-fn start() -> HostProcess {
-  program = start_command("plan.json", has_terminal: true)
+fn start(path: Str = "plan.json") -> HostProcess {
+  program = start_command(path, has_terminal: true)
   press(program, "", "Full quality")
   program
 }
@@ -90,7 +91,7 @@ type Margin = u8 where 14 <= it <= 16  // These are around the sample's, so that
 type Action = set_margin(Margin) | undo | save(agrees: Bool) | other_saves(Margin) | other_scribbles
 type Actions = List<Action> where it.size <= 12
 
-fn file_with(margin: Margin) -> Text {
+fn file_with(margin: u8) -> Text {
   var plan = sample.starting_plan
   plan.caution.margin_percent = margin
   Saved(plan).to_json()
@@ -430,6 +431,29 @@ test "a save that fails doesn't clear what's known of the file" with scenarios {
     }
 
     press(program, "q", "Save your changes?")
+  })
+}
+
+test "a plan whose folder has gone is unsaved from a failed save until a good one" with scenarios {
+  scenarios.run(main, autostart: false, () => {
+    io.make_folders("w")
+    program = start("w/plan.json")
+    press(program, "7m40\rs", "Saved")
+    io.remove_tree("w")
+    press(program, "s", `Not saved: "w/plan.json": no such file or folder`)
+    press(program, "7", "unsaved")
+    press(program, "w9\r", "wait of 9 s")
+    press(program, "u", "wait of 4 s")
+    expect screen(program).contains("unsaved")
+    press(program, "q", "Save your changes?")
+    press(program, escape, "unsaved")
+
+    io.make_folders("w")
+    press(program, "s", "Replace it?")
+    press(program, "y", "Saved")
+    program.type_text("q")
+    expect program.wait_for_exit(5s) == 0
+    expect read_file("w/plan.json") == file_with(40)
   })
 }
 
