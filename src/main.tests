@@ -1,4 +1,5 @@
 // These tests run the real main on a simulated machine.
+import file_details
 import io
 import json
 import extra/tui
@@ -88,13 +89,42 @@ test "when two runs save at once, one wins and the other is asked" with scenario
 }
 
 type Margin = u8 where 14 <= it <= 16  // These are around the sample's, so that plans often match.
-type Action = set_margin(Margin) | undo | save(agrees: Bool) | other_saves(Margin) | other_scribbles
+
+type Action =
+  | set_margin(Margin)
+  | undo
+  | save(agrees: Bool)
+  | blocked_save(Obstacle)
+  | other_saves(Margin)
+  | other_scribbles
+
 type Actions = List<Action> where it.size <= 12
 
 fn file_with(margin: u8) -> Text {
   var plan = sample.starting_plan
   plan.caution.margin_percent = margin
   Saved(plan).to_json()
+}
+
+type Obstacle = folder | pipe | link_to_itself | no_permission
+
+// Puts the obstacle in the file's place while it acts, and then puts back what was there.
+fn with_obstacle<E>(obstacle: Obstacle, act: fn() fails E) {
+  contents = read_file("plan.json")
+  io.remove("plan.json")
+  match obstacle {
+    :folder => io.make_folders("plan.json")
+    :pipe => file_details.make_pipe("plan.json", 0x1a4)
+    :link_to_itself => file_details.make_symlink("plan.json", "plan.json")
+    :no_permission => {
+      write_file("plan.json", contents else "")
+      file_details.chmod("plan.json", 0)
+    }
+  }
+
+  act()
+  io.remove("plan.json")
+  if contents is some(text) { write_file("plan.json", text) }
 }
 
 type FirstFile = missing | as_saved | on_one_line | out_of_date | without_thresholds
@@ -117,7 +147,7 @@ fn expect_model_to_match(first: FirstFile, actions: [Action]) {
   if on_disk is some(contents) { write_file("plan.json", contents) }
   program = start()
   var margins: List<Margin> = [15], kept: Margin = 15
-  var is_known_to_differ = first is :out_of_date | :without_thresholds
+  var needs_a_save = first is :out_of_date | :without_thresholds
   for action in actions {
     margin = margins[margins.size - 1]
     match action {
@@ -135,10 +165,14 @@ fn expect_model_to_match(first: FirstFile, actions: [Action]) {
           if agrees { press(program, "y", "Saved") } else { press(program, escape, "q quit") }
         }
 
-        is_known_to_differ = on_disk != seen and not agrees
+        needs_a_save = on_disk != seen and not agrees
         if on_disk == seen or agrees {
           (kept, on_disk, seen) = (margin, file_with(margin), file_with(margin))
         }
+      }
+      :blocked_save(obstacle) => {
+        with_obstacle(obstacle, () => press(program, "s", "Not saved"))
+        needs_a_save = true
       }
       :other_saves(theirs) => {
         on_disk = file_with(theirs)
@@ -153,11 +187,11 @@ fn expect_model_to_match(first: FirstFile, actions: [Action]) {
     // Turning the page shows that all the keys so far have been handled.
     press(program, "2", "overhead")
     press(program, "7", "margin of {margins[margins.size - 1]}%")
-    expect screen(program).contains("unsaved") == (is_known_to_differ or margins.last() != kept)
+    expect screen(program).contains("unsaved") == (needs_a_save or margins.last() != kept)
     expect read_file("plan.json") == on_disk
   }
 
-  if is_known_to_differ or margins.last() != kept {
+  if needs_a_save or margins.last() != kept {
     press(program, "q", "Save your changes?")
     program.type_text("d")
   } else {
@@ -185,6 +219,14 @@ test "an answer about replacing the file is only good for that save" with scenar
     :undo,
     :other_saves(14),
     :save(false),
+  ]))
+}
+
+test "a save that's blocked leaves the plan unsaved, though it hasn't been edited" with scenarios {
+  scenarios.run(main, autostart: false, () => expect_model_to_match(each(:missing, :as_saved), [
+    :blocked_save(each(Obstacle.all)),
+    :set_margin(16),
+    :undo,
   ]))
 }
 

@@ -57,18 +57,16 @@ pub fn PlanFile.save(edit self, edit app: App, request: SaveRequest) {
       and file.last_seen.bytes == old @last_seen.bytes
   }
 
-  // A plan only counts as saved once it has been written.
+  // A plan only counts as saved once it has been written. After any failure no plan does, so undo
+  // can't reach one.
   claim before App.finish_save(_, _) { PlanFile.write returned _ }
   claim if PlanFile.write returned _ {
     app.kept_plan == app.plan and @last_seen.bytes == Saved(app.plan).to_json().bytes
   } else {
-    (PlanFile.write failed io.Error { reason: :changed, .. } or app.kept_plan == old app.kept_plan)
+    app.kept_plan is none
       and app.is_done == old app.is_done
       and @last_seen.bytes == old @last_seen.bytes
   }
-
-  // Once the file is found to have changed, no plan counts as saved, so undo can't reach one.
-  claim if PlanFile.write failed io.Error { reason: :changed, .. } { app.kept_plan is none }
 
   contents = Saved(app.plan).to_json().into_bytes()
   @write(contents, request.overwrites) catch e {
