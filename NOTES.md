@@ -82,9 +82,9 @@
 - Nothing is saved until `s`. With unsaved changes, `q` and Ctrl-C ask first. Ctrl-C at "Save your
   changes?", a closed terminal or a signal discards them.
 - `y` at "Replace it?" replaces whatever is in the file by then, even a change made while it was asking.
-- The plan is also unsaved if its file opened in the old form or with thresholds that don't match, or a
-  save found that something else had changed or removed the file. That lasts until a save succeeds, and
-  undo doesn't clear it. A new file's untouched sample isn't unsaved.
+- The plan is also unsaved if its file opened in the old form or with thresholds that don't match, a
+  save failed for any reason, or a save found that something else had changed or removed the file. That lasts
+  until a save succeeds, and undo doesn't clear it. Otherwise a new file's untouched sample isn't unsaved.
 - The file is only looked at when it's opened and at a save, so `q` doesn't notice a change since then.
   A file is compared by what it means, so a detail or rate that's left out matches the first in its list,
   and a settling time that's left out matches 0. A save always writes the settling time.

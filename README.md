@@ -15,7 +15,7 @@ select it and press Shift-K three times to give it something to do. The terminal
 ## Pages and keys
 A page's number or Tab goes to it. `u` undoes a change, `s` saves and `q` quits. It asks first
 if the plan is unsaved: you've changed it, the file is in the old form or its thresholds are out of date,
-or a save found that something else had changed the file.
+or a save failed, or found that something else had changed the file.
 
 | Page | What it shows | Keys |
 |-|-|-|
@@ -170,8 +170,8 @@ For any ladder, levels, costs, meeting, margin, wait, settling time and speeds:
 - A save is marked as done only once its write has succeeded. Unless it was told to overwrite, that
   write is on condition that the file is still as it was last seen.
 - A plan that has just been read counts as unsaved exactly when its file is in the old form, or has
-  other thresholds than a save would write. A plan also counts as unsaved once a save finds that the file
-  has changed.
+  other thresholds than a save would write. A plan also counts as unsaved once a save fails, for whatever
+  reason, or finds that the file has changed.
 - While the plan counts as unsaved, asking to quit opens "Save your changes?", and doesn't quit. That an
   edit makes the plan unsaved is only tested. So is that it stays unsaved for as long as it should.
 

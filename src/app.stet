@@ -31,8 +31,8 @@ pub type Dialog =
 
 pub data App {
   plan: Plan,
-  // The plan as it was opened, or last saved. It's none while the file is known to need a save,
-  // whatever the plan is.
+  // The plan as it was opened, or last saved. It's none while a save is needed, whatever the plan
+  // is.
   kept_plan: Plan?,
   // The plan as it was before each change, oldest first.
   history: List<Frozen<Plan>> = [],
@@ -85,6 +85,12 @@ pub fn App.ask_to_save(edit self, request: SaveRequest) {
 pub fn App.ask_to_overwrite(edit self, request: SaveRequest) {
   @kept_plan = none
   @dialog = :overwrite(SaveRequest { ..request, overwrites: true })
+}
+
+// A failure leaves no telling what the file holds, so the plan is unsaved even if it's unchanged.
+pub fn App.fail_save(edit self, reason: Str) {
+  @kept_plan = none
+  @notice.add("Not saved: {reason}")
 }
 
 pub fn App.finish_save(edit self, request: SaveRequest) {

@@ -71,7 +71,7 @@ pub fn PlanFile.save(edit self, edit app: App, request: SaveRequest) {
   contents = Saved(app.plan).to_json().into_bytes()
   @write(contents, request.overwrites) catch e {
     if e.reason is :changed { return app.ask_to_overwrite(request) }
-    return app.notice.add("Not saved: {e}")
+    return app.fail_save("{e}")
   }
 
   @last_seen = Snapshot { bytes: contents }
