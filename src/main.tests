@@ -499,6 +499,48 @@ test "a plan whose folder has gone is unsaved from a failed save until a good on
   })
 }
 
+test "q asks if the file has gone, and a save from there asks before it makes one" with scenarios {
+  scenarios.run(main, autostart: false, () => {
+    program = start()
+    press(program, "s", "Saved")
+    io.remove("plan.json")
+    press(program, "q", "Save your changes?")
+    expect screen(program).contains("The file has gone.") and not io.exists("plan.json")
+    press(program, escape, "unsaved")
+    press(program, "qs", "Replace it?")
+    program.type_text("y")
+    expect program.wait_for_exit(5s) == 0 and saved_plan() == sample.starting_plan
+  })
+}
+
+test "q asks if the file has become a pipe, and leaves the pipe alone" with scenarios {
+  scenarios.run(main, autostart: false, () => {
+    program = start()
+    press(program, "s", "Saved")
+    with_obstacle(:pipe, () => {
+      before = io.stat("plan.json")
+      press(program, "q", "The file can't be read.")
+      program.type_text("d")
+      expect program.wait_for_exit(5s) == 0 and io.stat("plan.json") == before
+    })
+  })
+}
+
+test "Ctrl-C asks if another run has overwritten the save" with scenarios {
+  scenarios.run(main, autostart: false, () => {
+    write_file("plan.json", file_with(15))
+    (first, second) = (start(), start())
+    press(first, "7m40\rs", "Saved")
+    press(second, "7m50\rs", "Replace it?")
+    press(second, "y", "Saved")
+    press(first, "\x03", "Something else has changed the file.")
+    first.type_text("d")
+    expect first.wait_for_exit(5s) == 0 and saved_margin() == 50
+    second.type_text("q")
+    expect second.wait_for_exit(5s) == 0
+  })
+}
+
 test "a new file's untouched sample quits at once, and writes nothing" with scenarios {
   scenarios.run(main, autostart: false, () => {
     program = start()
