@@ -90,6 +90,11 @@ test "when two runs save at once, one wins and the other is asked" with scenario
 
 type Margin = u8 where 14 <= it <= 16  // These are around the sample's, so that plans often match.
 
+table QuitKey | typed: Str | exit_code: Int {
+  q           | "q"        | 0
+  ctrl_c      | "\x03"     | 130
+}
+
 type Action =
   | set_margin(Margin)
   | undo
@@ -97,6 +102,8 @@ type Action =
   | blocked_save(Obstacle)
   | other_saves(Margin)
   | other_scribbles
+  | other_removes
+  | quit(key: QuitKey, blocked_by: Obstacle?)
 
 type Actions = List<Action> where it.size <= 12
 
@@ -109,7 +116,8 @@ fn file_with(margin: u8) -> Text {
 type Obstacle = folder | pipe | link_to_itself | no_permission
 
 // Puts the obstacle in the file's place while it acts, and then puts back what was there.
-fn with_obstacle<E>(obstacle: Obstacle, act: fn() fails E) {
+fn with_obstacle<E>(chosen: Obstacle?, act: fn() fails E) {
+  obstacle = chosen else return act()
   contents = read_file("plan.json")
   io.remove("plan.json")
   match obstacle {
@@ -141,15 +149,17 @@ fn contents_of(first: FirstFile) -> Text? {
 }
 
 // Takes the actions in the program and in a plain model of it, and compares them after each one.
-// Then it quits.
+// A question about quitting is canceled, but for a last one, which is answered by discarding.
 fn expect_model_to_match(first: FirstFile, actions: [Action]) {
   var on_disk = contents_of(first), seen = on_disk
   if on_disk is some(contents) { write_file("plan.json", contents) }
   program = start()
   var margins: List<Margin> = [15], kept: Margin = 15
   var needs_a_save = first is :out_of_date | :without_thresholds
-  for action in actions {
+  var has_tried_saving = false
+  for action in actions + [Action.quit(:q, none)] {
     margin = margins[margins.size - 1]
+    if action is :save(_) | :blocked_save(_) { has_tried_saving = true }
     match action {
       :set_margin(typed) => {
         program.type_text("7m{typed}\r")
@@ -182,6 +192,24 @@ fn expect_model_to_match(first: FirstFile, actions: [Action]) {
         on_disk = "shopping list"
         write_file("plan.json", "shopping list")
       }
+      :other_removes => {
+        on_disk = none
+        io.remove("plan.json")
+      }
+      :quit(key, blocked_by) => {
+        is_unsaved = needs_a_save or margin != kept
+        if not is_unsaved and on_disk == seen and blocked_by is none {
+          program.type_text(key.typed)
+          expect program.wait_for_exit(5s) == key.exit_code and read_file("plan.json") == on_disk
+          is_new = first is :missing and not has_tried_saving
+          return expect_nothing_is_lost(margin, is_new)
+        }
+
+        with_obstacle(blocked_by, () => press(program, key.typed, "Save your changes?"))
+        expect screen(program).contains("The file") == not is_unsaved
+        press(program, escape, "q quit")
+        if not is_unsaved { needs_a_save = true }
+      }
     }
 
     // Turning the page shows that all the keys so far have been handled.
@@ -191,14 +219,19 @@ fn expect_model_to_match(first: FirstFile, actions: [Action]) {
     expect read_file("plan.json") == on_disk
   }
 
-  if needs_a_save or margins.last() != kept {
-    press(program, "q", "Save your changes?")
-    program.type_text("d")
-  } else {
-    program.type_text("q")
-  }
-
+  press(program, "q", "Save your changes?")
+  program.type_text("d")
   expect program.wait_for_exit(5s) == 0 and read_file("plan.json") == on_disk
+}
+
+// After quitting with no question, the file has the plan that was on the screen, and its
+// thresholds. Only a new file's untouched sample can do without one.
+fn expect_nothing_is_lost(margin_on_screen: Margin, is_new: Bool) {
+  if read_file("plan.json") is some(contents) {
+    expect Saved.from_json(contents) == Saved.from_json(file_with(margin_on_screen))
+  } else {
+    expect is_new and margin_on_screen == 15
+  }
 }
 
 test "only a save changes the file, and neither it nor q loses anything without asking" (
@@ -227,6 +260,19 @@ test "a save that's blocked leaves the plan unsaved, though it hasn't been edite
     :blocked_save(each(Obstacle.all)),
     :set_margin(16),
     :undo,
+  ]))
+}
+
+test "quitting asks whatever has become of the file, and again once it's back" with scenarios {
+  scenarios.run(main, autostart: false, () => expect_model_to_match(each(:missing, :as_saved), [
+    :quit(each(QuitKey.all), each(Obstacle.all)),
+  ]))
+}
+
+test "quitting goes by what the file holds then, and not by what it held before" with scenarios {
+  scenarios.run(main, autostart: false, () => expect_model_to_match(each(FirstFile.all), [
+    each(:other_removes, :other_scribbles),
+    each(:other_removes, :other_saves(15), :other_saves(16)),
   ]))
 }
 
@@ -533,7 +579,7 @@ test "Ctrl-C asks if another run has overwritten the save" with scenarios {
     press(first, "7m40\rs", "Saved")
     press(second, "7m50\rs", "Replace it?")
     press(second, "y", "Saved")
-    press(first, "\x03", "Something else has changed the file.")
+    press(first, "\x03", "The file has been changed by something else.")
     first.type_text("d")
     expect first.wait_for_exit(5s) == 0 and saved_margin() == 50
     second.type_text("q")
