@@ -16,8 +16,8 @@
    understand, or that something else has changed, is never overwritten without asking.
 7. Dead air is exactly the seconds in which the person receives nothing.
 8. Removing a step that's marked useless never raises any other rung's total, in any meeting.
-9. The program never quits on `q` without asking while it knows that an existing file differs from what
-   a save would write, apart from layout.
+9. Apart from a new file's untouched sample, `q` never quits without asking unless the file, as it finds it
+   then, holds the plan on my screen with its thresholds.
 10. A step or a cost stays with the level that it was made for, whatever is added, renamed, moved or
     removed around it. So adding or renaming a level changes no total.
 
@@ -83,11 +83,13 @@
   changes?", a closed terminal or a signal discards them.
 - `y` at "Replace it?" replaces whatever is in the file by then, even a change made while it was asking.
 - The plan is also unsaved if its file opened in the old form or with thresholds that don't match, a
-  save failed for any reason, or a save found that something else had changed or removed the file. That lasts
-  until a save succeeds, and undo doesn't clear it. Otherwise a new file's untouched sample isn't unsaved.
-- The file is only looked at when it's opened and at a save, so `q` doesn't notice a change since then.
-  A file is compared by what it means, so a detail or rate that's left out matches the first in its list,
-  and a settling time that's left out matches 0. A save always writes the settling time.
+  save failed for any reason, or a save, `q` or Ctrl-C found the file changed, gone or unreadable. That lasts
+  until a save succeeds, even if the file is put back, and undo doesn't clear it.
+- Otherwise a new file's untouched sample isn't unsaved, and quits at once while there's no file.
+- A file has changed if its bytes aren't those that were last opened or saved, even if only in layout. `q` and
+  Ctrl-C only look if the plan isn't unsaved already, so only the first question gives the file as its reason.
+- As it's opened, a file is judged by what it means, so a detail or rate that's left out matches the first in
+  its list, and a settling time that's left out matches 0. A save always writes the settling time.
 - A file that isn't a valid plan is refused with exit code 1. One whose thresholds don't match its plan
   opens with a notice, and the next save mends it.
 - A file isn't valid if a list breaks the rules above, a cost is missing or left over, or a step names a

@@ -15,7 +15,9 @@ select it and press Shift-K three times to give it something to do. The terminal
 ## Pages and keys
 A page's number or Tab goes to it. `u` undoes a change, `s` saves and `q` quits. It asks first
 if the plan is unsaved: you've changed it, the file is in the old form or its thresholds are out of date,
-or a save failed, or found that something else had changed the file.
+or a save failed, or found that something else had changed the file. Otherwise `q` looks at the file, and asks
+if that has gone, can't be read or has changed. The plan is then unsaved until a save succeeds. Ctrl-C does
+the same, but at the question it discards your changes.
 
 | Page | What it shows | Keys |
 |-|-|-|
@@ -172,8 +174,9 @@ For any ladder, levels, costs, meeting, margin, wait, settling time and speeds:
 - A plan that has just been read counts as unsaved exactly when its file is in the old form, or has
   other thresholds than a save would write. A plan also counts as unsaved once a save fails, for whatever
   reason, or finds that the file has changed.
-- While the plan counts as unsaved, asking to quit opens "Save your changes?", and doesn't quit. That an
-  edit makes the plan unsaved is only tested. So is that it stays unsaved for as long as it should.
+- Asking to quit does so exactly when the plan counts as saved, and a look at the file finds it as it was
+  last opened or saved. Otherwise it opens "Save your changes?", and the plan counts as unsaved. That an edit
+  makes the plan unsaved is only tested. So is that it stays unsaved for as long as it should.
 
 ## Where the proofs stop
 - They don't rule out a panic or a hang.

@@ -21,12 +21,21 @@ pub table Page | title: Str {
 // `overwrites` replaces the file even if something else has changed it.
 pub data SaveRequest { overwrites: Bool = false, then_quits: Bool = false }
 
+pub type Ending = quit | interrupted
+
+// Why a plan that counted as saved turned out not to be.
+pub table FileTrouble | message: Str {
+  gone                | "The file has gone."
+  unreadable          | "The file can't be read."
+  changed             | "The file has been changed by something else."
+}
+
 pub type Dialog =
   | new_step(selected: Size)
   | entry(Field)
   | remove_level(Place)
   | speed
-  | unsaved
+  | unsaved(FileTrouble?)
   | overwrite(SaveRequest)
 
 pub data App {
@@ -53,9 +62,10 @@ pub data App {
   typed: Text = "",
   // A message that's shown until the next key.
   notice: Text = "",
-  // These two are for main, which has the file and the terminal.
+  // These three are for main, which has the file and the terminal.
   save_request: SaveRequest? = none,
-  is_done: Bool = false,
+  quit_request: Ending? = none,
+  ending: Ending? = none,
 }
 
 pub fn App.new(plan: Plan, notice: Str = "") -> App { App { plan, kept_plan: plan, notice } }
@@ -66,14 +76,12 @@ pub proof fn no_plan_is_saved_without_a_kept_one(app: App, plan: Plan) {
   claim if app.kept_plan is none { App { ..app, plan }.has_unsaved_changes() }
 }
 
-pub fn App.ask_to_quit(edit self) {
-  claim if old @has_unsaved_changes() {
-    @dialog == :unsaved and @is_done == old @is_done
-  } else {
-    @is_done
-  }
+pub fn App.ask_to_quit(edit self, ending: Ending) { @quit_request = ending }
 
-  if @has_unsaved_changes() { @dialog = :unsaved } else { @is_done = true }
+// Asks "Save your changes?". Trouble with the file leaves the plan unsaved, however that's closed.
+pub fn App.hold_up_quit(edit self, trouble: FileTrouble?) {
+  if trouble is not none { @kept_plan = none }
+  @dialog = :unsaved(trouble)
 }
 
 pub fn App.ask_to_save(edit self, request: SaveRequest) {
@@ -96,7 +104,7 @@ pub fn App.fail_save(edit self, reason: Str) {
 pub fn App.finish_save(edit self, request: SaveRequest) {
   @kept_plan = @plan
   @notice = "Saved the plan, and the thresholds for each meeting."
-  @is_done = request.then_quits
+  if request.then_quits { @ending = :quit }
 }
 
 pub fn App.current_meeting(self) -> read Meeting { @plan.meetings[@meeting] }

@@ -1,6 +1,6 @@
 // The questions that open over a page.
 import extra/term_ui as ui
-import ./app { App, SaveRequest }
+import ./app { App, FileTrouble, SaveRequest }
 import ./costs { Costs, StreamCosts }
 import ./fields { Refused }
 import ./level_edits { Place, steps_naming }
@@ -12,7 +12,7 @@ import ./words
 pub fn show(edit app: App) {
   match app.dialog {
     none => {}
-    some(:unsaved) => unsaved(edit app)
+    some(:unsaved(trouble)) => unsaved(edit app, trouble)
     some(:overwrite(request)) => overwrite(edit app, request)
     some(:new_step(selected)) => new_step(edit app, selected)
     some(:remove_level(place)) => remove_level(edit app, place)
@@ -108,10 +108,11 @@ fn remove_level(edit app: App, place: Place) {
   })
 }
 
-fn unsaved(edit app: App) {
+fn unsaved(edit app: App, trouble: FileTrouble?) {
   ui.dialog("unsaved", "Save your changes?", () => {
+    if trouble is some(found) { ui.text(found.message) }
     if ui.is_pressed(:char('s'), help: "save") { app.ask_to_save(SaveRequest { then_quits: true }) }
-    if ui.is_pressed(:char('d'), help: "discard") { app.is_done = true }
+    if ui.is_pressed(:char('d'), help: "discard") { app.ending = :quit }
     cancel_key(edit app)
   })
 }

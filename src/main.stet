@@ -18,8 +18,8 @@ data Options { file: cli.File }
 
 Options is cli.Cli { file as "FILE" }
 
-// The claims on these two cover all that the program does to files.
-claim never uses files except [file_changes.snapshot, PlanFile.write]
+// The claims on these cover all that the program does to files.
+claim never uses files except [file_changes.snapshot, PlanFile.read, PlanFile.write]
 claim never uses PlanFile.write except [PlanFile.save]
 
 // Nothing else tells the engineer that the plan is saved.
@@ -36,7 +36,8 @@ const screen_options = ui.Options { uses_mouse: false, uses_alt: false }
 fn show_and_save(edit state: State) {
   view.show(edit state.app)
   if state.app.save_request.take() is some(request) { state.file.save(edit state.app, request) }
-  if state.app.is_done { ui.quit() }
+  if state.app.quit_request.take() is some(ending) { state.file.quit(edit state.app, ending) }
+  if state.app.ending is not none { ui.quit() }
 }
 
 // Takes over the terminal, runs the view until it ends, and then puts the terminal back.
@@ -63,8 +64,6 @@ fn main() -> u8 {
     return io.report(1, "ladder: can't use the terminal: {e}")
   }
 
-  match ending {
-    :quit => 0
-    :interrupted => 130  // as a shell reports Ctrl-C
-  }
+  // A shell reports Ctrl-C as 130.
+  if ending is :interrupted or state.app.ending == :interrupted { 130 } else { 0 }
 }

@@ -595,6 +595,18 @@ test "a new file's untouched sample quits at once, and writes nothing" with scen
   })
 }
 
+test "it still does if there's no file because its folder has gone or become a file"
+    with scenarios {
+  scenarios.run(main, autostart: false, () => {
+    io.make_folders("w")
+    program = start("w/plan.json")
+    io.remove("w")
+    if each(false, true) { write_file("w", "shopping list") }
+    program.type_text("q")
+    expect program.wait_for_exit(5s) == 0
+  })
+}
+
 test "the terminal is put back however the program ends" with scenarios {
   scenarios.run(main, autostart: false, () => {
     program = start()

@@ -1,7 +1,8 @@
-// Opens the engineer's file, and carries out the saves that the interface asks for.
+// Opens the engineer's file, and carries out the interface's requests to save and to quit.
 import file_changes { Snapshot }
+import file_details
 import io
-import ./app { App, SaveRequest }
+import ./app { App, Ending, FileTrouble, SaveRequest }
 import ./plan { Plan }
 import ./sample
 import ./saved { Saved }
@@ -64,7 +65,7 @@ pub fn PlanFile.save(edit self, edit app: App, request: SaveRequest) {
     app.kept_plan == app.plan and @last_seen.bytes == Saved(app.plan).to_json().bytes
   } else {
     app.kept_plan is none
-      and app.is_done == old app.is_done
+      and app.ending == old app.ending
       and @last_seen.bytes == old @last_seen.bytes
   }
 
@@ -76,6 +77,45 @@ pub fn PlanFile.save(edit self, edit app: App, request: SaveRequest) {
 
   @last_seen = Snapshot { bytes: contents }
   app.finish_save(request)
+}
+
+// Quits if that would lose nothing, and otherwise asks.
+pub fn PlanFile.quit(self, edit app: App, ending: Ending) {
+  spec was_saved = not (old app).has_unsaved_changes()
+  claim app.plan == old app.plan
+  claim if was_saved { PlanFile.read.calls.size == 1 }
+  claim if was_saved and any PlanFile.read(_) returned found { found == @last_seen.bytes } {
+    app.ending == ending
+  } else {
+    app.ending == old app.ending and app.dialog is some(:unsaved(_)) and app.has_unsaved_changes()
+  }
+
+  if app.has_unsaved_changes() { return app.hold_up_quit(none) }
+  found = @read() catch e {
+    return app.hold_up_quit(if e.reason is :too_large | :changed { :changed } else { :unreadable })
+  }
+
+  if found != @last_seen.bytes {
+    return app.hold_up_quit(if found is none { :gone } else { :changed })
+  }
+
+  app.ending = ending
+}
+
+// Returns none if there's no file. Unlike a snapshot, it doesn't wait on a pipe. A file that has
+// grown can't be the one that was last seen, and may not fit in memory, so that's too large.
+fn PlanFile.read(self) -> List<u8>? {
+  claim never uses files except [files.read]
+  claim if succeeds and result is some(contents) {
+    any io.File.read_all(_, _) returned found { found == contents }
+  }
+
+  file = file_details.open_regular_file(@path) catch e {
+    if e.reason is :missing | :not_folder { return none }
+    fail e
+  }
+
+  file.read_all(@last_seen.bytes?.size else 0)
 }
 
 fn PlanFile.write(self, contents: [u8], overwrites: Bool) {
