@@ -2,7 +2,8 @@ import ./connections { Connection }
 import ./costs { Total }
 import ./fixtures { rungs_costing }
 import ./ladder { rungs_for }
-import ./plan { Percent }
+import ./plan { Percent, Plan }
+import ./quality { Step }
 import ./sample
 
 const three_rungs = rungs_costing([1000, 500, 100])
@@ -68,8 +69,12 @@ test "a settling call that's cut off comes back at once, and then settles again"
 const one_to_one = 0
 const lecture = 2
 
-fn sample_replay(meeting: Size, connection: Connection, caution: Caution) -> Replay {
-  plan = sample.starting_plan
+fn sample_replay(
+  meeting: Size,
+  connection: Connection,
+  caution: Caution,
+  plan: Plan = sample.starting_plan,
+) -> Replay {
   Replay(rungs_for(plan, plan.meetings[meeting]), caution, connection.speeds(plan.conditions))
 }
 
@@ -136,6 +141,42 @@ test "a call settles even with no margin and no wait" {
   replayed = sample_replay(one_to_one, :shared_line, caution)
   expect replayed.story().contains("0:36 on 4, 0:46 on 0")
   expect replayed.counts() == (12, 12, 10, 0)
+}
+
+fn ending_in_silence() -> Plan {
+  var plan = sample.starting_plan
+  plan.steps.push(Step { stream: :voices, cut: :keep(0) })
+  plan
+}
+
+test "a ladder that ends in silence has the same dead air with any settling time" {
+  (settle_seconds, counts) = each(
+    (0, (38, 19, 81, 80)),
+    (10, (38, 19, 91, 80)),
+    (30, (38, 17, 122, 80)),
+    (255, (38, 16, 129, 80)),
+  )
+  caution = settling_for(u8(settle_seconds))
+  expect sample_replay(one_to_one, :train, caution, ending_in_silence()).counts() == counts
+}
+
+test "a call climbs out of silence without settling, and then settles" {
+  story = sample_replay(one_to_one, :train, settling_for(30), ending_in_silence()).story()
+  expect story.contains("0:30 on 17, 0:44 on 4")
+  expect story.contains("1:11 on 17, 1:21 on 4, 1:51 on 0")
+}
+
+test "a call settles on its lowest rung after being cut off" {
+  replayed = sample_replay(lecture, :train, settling_for(10))
+  expect replayed.story().contains("0:40 on 16, 0:50 on 9")
+  expect replayed.counts() == (102, 29, 171, 48)
+}
+
+test "a call settles on a rung whose voice costs nothing" {
+  var plan = sample.starting_plan
+  plan.costs.voices.media[2][2] = 0
+  plan.costs.voices.overhead[2] = 0
+  expect sample_replay(one_to_one, :train, settling_for(10), plan).counts() == (38, 19, 95, 0)
 }
 
 test "changes, seconds held down and dead air are counted" {
