@@ -1,6 +1,6 @@
 // Runs a call through a list of speeds, one for each second, and counts what happens to it.
-import ./ladder { Rung, first_fit, is_stop }
-import ./plan { Caution, Percent }
+import ./ladder { Rung, first_fit, is_stop, rungs_for }
+import ./plan { Caution, Meeting, Percent, Plan }
 import ./quality { Stream }
 import ./thresholds {
   Threshold, are_thresholds_of, is_next_position, next_position, thresholds_for,
@@ -330,6 +330,22 @@ pub proof fn only_a_forced_change_comes_early(
   claim if course[first] != course[first - 1] and course[next] != course[next - 1] {
     course[next - 1] is not some(left) or rungs[left].total > speeds[next]
   }
+}
+
+// The settling time never adds or removes a second of dead air.
+pub proof fn settling_leaves_dead_air_alone(
+  plan: Plan,
+  meeting: Meeting,
+  settle_seconds: u8,
+  speeds: [Int],
+  second: Size,
+) {
+  require second < speeds.size
+
+  spec rungs = rungs_for(plan, meeting)
+  spec one = Replay(rungs, plan.caution, speeds).cautious
+  spec other = Replay(rungs, Caution { ..plan.caution, settle_seconds }, speeds).cautious
+  claim (streams_received(rungs, one[second]) == 0) == (streams_received(rungs, other[second]) == 0)
 }
 
 // With a settling time of 0 or 1, every second has the usual move.

@@ -128,30 +128,60 @@ test "after edits, each meeting's Replay and Thresholds pages show what would be
 }
 
 // Each stream is absent or present, free or paid for, and kept or dropped at any point.
-test "the Replay page counts the seconds in which an app that follows the file gets no stream" (
+data Silences {
   is_present: PerStream<Bool>,
   is_free: PerStream<Bool>,
   dropped: List<Stream>,
   peak_kbps: u16,
-) {
+}
+
+fn Silences.plan(self) -> Plan {
   var plan = sample.starting_plan
-  plan.steps = dropped.map(stream => Step { stream, cut: :keep(0) })
-  plan.conditions.peak_kbps = peak_kbps
+  plan.steps = @dropped.map(stream => Step { stream, cut: :keep(0) })
+  plan.conditions.peak_kbps = @peak_kbps
   for stream in Stream.all {
-    plan.meetings[0].counts.of(stream) = if is_present.of(stream) { 1 } else { 0 }
-    if is_free.of(stream) {
+    plan.meetings[0].counts.of(stream) = if @is_present.of(stream) { 1 } else { 0 }
+    if @is_free.of(stream) {
       plan.costs.of(stream).media[0][0] = 0
       plan.costs.of(stream).overhead[0] = 0
     }
   }
 
+  plan
+}
+
+fn receives_something(entry: SavedRung) -> Bool {
+  Stream.all.any(stream => entry.receives.of(stream).count > 0)
+}
+
+test "the Replay page counts the seconds in which an app that follows the file gets no stream" (
+  drawn: Silences,
+) {
+  plan = drawn.plan()
   var driver = Driver.new(plan)
   lines = driver.press("6").lines().map(line => copy line)
   in_file = Saved(plan).thresholds[0].rungs
-  live = in_file.filter(entry => Stream.all.any(stream => entry.receives.of(stream).count > 0))
+  live = in_file.filter(receives_something)
   for connection in Connection.all {
     followed = follow(in_file, plan.caution, connection.speeds(plan.conditions))
     silent = followed.count(rung => not live.any(entry => entry.rung == rung))
     expect lines.any(line => line.starts_with(connection.title) and line.ends_with(" {silent} s"))
+  }
+}
+
+test "an app that settles gets no stream in just the seconds that it would otherwise" (
+  drawn: Silences,
+  connection: Connection,
+  caution: Caution,
+) {
+  plan = Plan { ..drawn.plan(), caution }
+  speeds = connection.speeds(plan.conditions)
+  expect_file_to_match_replay(plan, speeds)
+
+  in_file = Saved(plan).thresholds[0].rungs
+  live = in_file.filter(receives_something)
+  settled = follow(in_file, caution, speeds)
+  for second, rung in follow(in_file, Caution { ..caution, settle_seconds: 0 }, speeds) {
+    expect live.any(entry => entry.rung == settled[second]) == live.any(entry => entry.rung == rung)
   }
 }
