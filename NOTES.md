@@ -1,11 +1,5 @@
 # Notes
 
-## Open questions about the spec
-- Should the settling time put off every change? The ticket that added it says so, but that would break
-  rule 4: a call would stay on a rung that no longer fits, or stay cut off while one does. Rule 4 is kept,
-  so those two changes are made at once, and only a step up from a rung is put off. Changes can therefore
-  still come closer together than the settling time. Putting them off too would mean giving up rule 4.
-
 ## Rules that must always hold
 1. At each speed, the ladder stops at the first rung whose total fits, or reports that none does.
 2. Going down a rung never raises any stream's quality, by the order that I've set.
@@ -20,6 +14,8 @@
    then, holds the plan on my screen with its thresholds.
 10. A step or a cost stays with the level that it was made for, whatever is added, renamed, moved or
     removed around it. So adding or renaming a level changes no total.
+11. The settling time never adds or removes a second of dead air.
+12. An app that follows README.md's rules is on the replay's rung in every second.
 
 ## Other rules
 - A speed is one person's download, and a meeting is what that person receives. Their own camera and
@@ -51,11 +47,12 @@
   no call nothing counts as waste.
 - `up_at_kbps` is the total plus the margin, rounded up. The lowest rung has no margin and no wait.
 - A replay may wait or settle before it climbs, so it can be below the first rung that fits.
-- After a change, a call stays on its rung for the settling time, as long as that rung fits. With 10, a
-  change at 0:36 puts a climb off until 0:46, so 0 and 1 put nothing off. Starting the call isn't a change.
-- A settling call whose rung stops fitting, or that's cut off when a rung fits, moves as it would with no
-  settling time. So with a wait of 0 it can come back above the lowest rung. That change starts the
-  settling time again.
+- After a change, a call stays on its rung for the settling time, as long as that rung fits and it receives
+  something there, even a stream that costs nothing. With 10, a change at 0:36 puts a climb off until 0:46,
+  so 0 and 1 put nothing off. Starting the call isn't a change.
+- A settling call whose rung stops fitting, that receives nothing on its rung, or that's cut off, moves as it
+  would with no settling time. So with a wait of 0 it can come back above the lowest rung. Each such change,
+  coming back included, starts the settling time again.
 - A climb that was put off isn't owed, and happens only if it's still called for when the time is up. The
   wait runs alongside the settling time.
 - The settling time changes no total, no threshold and nothing that the plain ladder does.
@@ -63,8 +60,8 @@
   held down if the plain ladder would have been on a higher rung.
 - Dead air is counted with the thresholds. It's a second with no call, or on a rung where every stream is
   off or absent from the meeting. A stream that costs nothing is still received.
-- A rung with every stream off still fits, so it has thresholds, and a call on it waits and settles before
-  it climbs.
+- A rung with every stream off still fits, so it has thresholds, and a call on it needs the margin and the
+  wait before it climbs.
 - The made-up speeds depend only on the peak speed and the seed, so ladders can be compared on them.
 - Numbers are whole. A cost or the peak speed is at most 4,294,967,295 kbit/s, a count 65,535, and the
   margin, the wait and the settling time 255. A comma may only separate thousands.

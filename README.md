@@ -100,15 +100,17 @@ at, highest first. Each has `down_below_kbps`, `up_at_kbps` and what a person `r
    the `plan.caution.wait_seconds` before it.
 4. After a change it settles for `plan.caution.settle_seconds`: with 10, a change at 0:36 has it settling
    up to 0:45, and free at 0:46. While it's settling, it skips rules 1 to 3 in any second that it begins on
-   a rung whose `down_below_kbps` the speed still reaches. A skipped second still counts toward rule 3's
-   wait, and a skipped climb isn't owed.
+   a rung whose `down_below_kbps` the speed still reaches, and whose `receives` has a stream with a `count`
+   above 0. A skipped second still counts toward rule 3's wait, and a skipped climb isn't owed.
 
 A change is any second but the first that ends on another rung than it began on, or in which the call is cut
 off or comes back. Each one starts the settling time again.
 
 **Settling only puts off a step up.** A call whose rung stops fitting still goes down at once, and one that
 was cut off still comes back at once, by rules 1 to 3. Otherwise it would use more than the connection has,
-or have no call while a rung fits. So those changes can come sooner than the settling time.
+or have no call while a rung fits. **Nor does it prolong a silence.** A call on a rung where every `count` is 0
+climbs by rule 3, with its margin and its wait. A stream that costs nothing is still received, so go by the
+counts, and not by a `down_below_kbps` of 0. All those changes can come sooner than the settling time.
 
 ## What's proved
 For any ladder, levels, costs, meeting, margin, wait, settling time and speeds:
@@ -152,9 +154,11 @@ For any ladder, levels, costs, meeting, margin, wait, settling time and speeds:
 - It climbs to a rung only once the speed has covered that rung's total and margin for the whole wait. So a
   rung that didn't fit isn't back within the wait. The lowest rung is the exception, and needs no margin
   or wait.
-- Unless it's settling, it climbs as soon and as far as the margin and the wait allow.
-- For the settling time after a change, it keeps its rung as long as that fits. So a second change within
-  that time only ever leaves a rung that doesn't fit, or brings back a call that was cut off.
+- For the settling time after a change, it keeps its rung as long as that fits and it receives something
+  there. So a second change within that time only ever leaves a rung that doesn't fit, leaves one where nothing
+  is received, or brings back a call that was cut off.
+- Otherwise it climbs as soon and as far as the margin and the wait allow.
+- The settling time never adds or removes a second of dead air.
 - A settling time of 0 or 1 puts nothing off. With no margin, wait or settling time, a call does what the
   plain ladder does, which is to take the first rung that fits in every second.
 - The settling time changes no total, no threshold and nothing that the plain ladder does.

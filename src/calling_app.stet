@@ -7,6 +7,7 @@ import ./replay {
   rung_before, steady_speed, thresholds_give_the_right_move,
 }
 import ./plan { Caution }
+import ./quality { Stream }
 import ./thresholds { is_next_position }
 
 // The app's place in the saved rungs, and the first second in which it's no longer settling. Below
@@ -31,7 +32,10 @@ spec fn app_after(rungs: [SavedRung], caution: Caution, speeds: [Int]) -> Callin
 }
 
 spec fn stays(rungs: [SavedRung], app: CallingApp, second: Int, speed: Int) -> Bool {
-  second < app.settled_at and rungs.get(app.place) is some(rung) and speed >= rung.down_below_kbps
+  second < app.settled_at
+    and rungs.get(app.place) is some(rung)
+    and speed >= rung.down_below_kbps
+    and any stream: Stream { rung.receives.of(stream).count > 0 }
 }
 
 spec fn go_down(rungs: [SavedRung], place: Int, speed: Int) -> Int {
@@ -90,7 +94,7 @@ proof fn keeps_to_the_course(
   seen: Size,
 ) {
   require rungs.size > 0 and seen <= speeds.size
-  require are_thresholds_of(thresholds_in(in_file), rungs, caution.margin_percent)
+  require describes(in_file, rungs, caution.margin_percent)
   require is_cautious_course(course, rungs, caution, speeds)
 
   spec app = app_after(in_file, caution, speeds[..seen])

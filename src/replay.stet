@@ -75,7 +75,7 @@ fn plain_course(rungs: [Rung], speeds: [Int]) -> Course {
 }
 
 // A call begins on the first rung that fits, and then follows the thresholds. After a change it
-// settles, and keeps its rung for as long as that fits.
+// settles, and keeps its rung for as long as that fits, unless it receives nothing there.
 fn cautious_course(rungs: [Rung], caution: Caution, speeds: [Int]) -> Course {
   claim result.size == speeds.size
   claim every second, speed in speeds { is_livable(result[second], rungs, speed) }
@@ -89,7 +89,10 @@ fn cautious_course(rungs: [Rung], caution: Caution, speeds: [Int]) -> Course {
     invariant is_end_of_settling(settled_at, course, second, caution.settle_seconds)
     invariant every done in 0..second { is_right_second(course, rungs, caution, speeds, done) }
 
-    stays = second < settled_at and position is some(at) and thresholds[at].down_below <= speed
+    stays = second < settled_at
+      and position is some(at)
+      and thresholds[at].down_below <= speed
+      and not is_dead_air(rungs, thresholds[at].rung)
     if not stays {
       steady = steady_speed(speeds, second, caution.wait_seconds)
       next = next_position(thresholds, position, speed, steady)
@@ -130,7 +133,8 @@ pub spec fn is_cautious_course(
     and every second in 0..speeds.size { is_right_second(course, rungs, caution, speeds, second) }
 }
 
-// A call that's settling stays on its rung if that fits. Any other makes the usual move.
+// A call that's settling stays on its rung if that fits, and it receives something there. Any other
+// makes the usual move.
 spec fn is_right_second(
   course: [Size?],
   rungs: [Rung],
@@ -140,9 +144,8 @@ spec fn is_right_second(
 ) -> Bool {
   if second >= min(course.size, speeds.size) { return false }
   (from, to, speed) = (rung_before(course, second), course[second], speeds[second])
-  if is_settling(course, second, caution.settle_seconds) and fits(from, rungs, speed) {
-    return to == from
-  }
+  can_stay = fits(from, rungs, speed) and streams_received(rungs, from) > 0
+  if is_settling(course, second, caution.settle_seconds) and can_stay { return to == from }
 
   steady = steady_speed(speeds, second, caution.wait_seconds)
   is_right_move(rungs, caution.margin_percent, speed, steady, from, to)
@@ -316,7 +319,7 @@ pub proof fn only_slowing_lowers_a_call(
 }
 
 // Changes don't come in bursts: a second one within the settling time is only ever made to leave a
-// rung that no longer fits, or to bring back a call that was cut off.
+// rung that no longer fits, or by a call that was receiving nothing.
 pub proof fn only_a_forced_change_comes_early(
   rungs: [Rung],
   caution: Caution,
@@ -328,7 +331,8 @@ pub proof fn only_a_forced_change_comes_early(
 
   spec course = Replay(rungs, caution, speeds).cautious
   claim if course[first] != course[first - 1] and course[next] != course[next - 1] {
-    course[next - 1] is not some(left) or rungs[left].total > speeds[next]
+    streams_received(rungs, course[next - 1]) == 0
+      or (course[next - 1] is some(left) and rungs[left].total > speeds[next])
   }
 }
 
@@ -346,6 +350,33 @@ pub proof fn settling_leaves_dead_air_alone(
   spec one = Replay(rungs, plan.caution, speeds).cautious
   spec other = Replay(rungs, Caution { ..plan.caution, settle_seconds }, speeds).cautious
   claim (streams_received(rungs, one[second]) == 0) == (streams_received(rungs, other[second]) == 0)
+
+  silence_is_shared(rungs, plan.caution, settle_seconds, speeds, one, other, second + 1)
+}
+
+// Only the lowest rung that a call stops at can be silent, since silence costs nothing. So both
+// calls drop to it in the same second, and then neither settles, so they leave it together.
+proof fn silence_is_shared(
+  rungs: [Rung],
+  caution: Caution,
+  settle_seconds: u8,
+  speeds: [Int],
+  one: [Size?],
+  other: [Size?],
+  seen: Size,
+) {
+  require rungs.size > 0 and seen <= speeds.size
+  require every at, rung in rungs { streams_received(rungs, at) > 0 or rung.total == 0 }
+  require is_cautious_course(one, rungs, caution, speeds)
+  require is_cautious_course(other, rungs, Caution { ..caution, settle_seconds }, speeds)
+
+  spec (a, b) = (rung_before(one, seen), rung_before(other, seen))
+  claim (a is not some(at) or is_stop(rungs, at)) and (b is not some(at) or is_stop(rungs, at))
+  claim a == b or (streams_received(rungs, a) > 0 and streams_received(rungs, b) > 0)
+
+  if seen > 0 {
+    silence_is_shared(rungs, caution, settle_seconds, speeds, one, other, seen - 1)
+  }
 }
 
 // With a settling time of 0 or 1, every second has the usual move.

@@ -49,7 +49,8 @@ fn follow(rungs: [SavedRung], caution: Caution, speeds: [Int]) -> List<Size?> {
   for second, speed in speeds {
     was = at
     is_settling = last_change is some(changed) and second - changed < caution.settle_seconds
-    if is_settling and at < rungs.size and speed >= rungs[at].down_below_kbps {
+    fits = at < rungs.size and speed >= rungs[at].down_below_kbps
+    if is_settling and fits and receives_something(rungs[at]) {
       course.push(rungs[at].rung)
       continue
     }
@@ -63,6 +64,10 @@ fn follow(rungs: [SavedRung], caution: Caution, speeds: [Int]) -> List<Size?> {
   }
 
   course
+}
+
+fn receives_something(entry: SavedRung) -> Bool {
+  Stream.all.any(stream => entry.receives.of(stream).count > 0)
 }
 
 fn expect_file_to_match_replay(plan: Plan, speeds: [Int]) {
@@ -148,10 +153,6 @@ fn Silences.plan(self) -> Plan {
   }
 
   plan
-}
-
-fn receives_something(entry: SavedRung) -> Bool {
-  Stream.all.any(stream => entry.receives.of(stream).count > 0)
 }
 
 test "the Replay page counts the seconds in which an app that follows the file gets no stream" (

@@ -66,6 +66,7 @@ test "a rung with every stream off is dead air, and is still a rung that fits" {
   one_to_one = driver.press("6")
   expect dead_air(one_to_one) == ["0 s", "0 s", "0 s", "5 s", "80 s"]
   expect one_to_one.contains("{Connection.train.title} 38 19 81 s 80 s")
+  expect driver.press("t30\r").contains("{Connection.train.title} 38 17 122 s 80 s")
   expect dead_air(driver.press(right)) == ["0 s", "0 s", "0 s", "8 s", "80 s"]
   expect Saved(driver.app.plan).thresholds[0].rungs.last()
     is some(SavedRung { rung: 17, down_below_kbps: 0, up_at_kbps: 0, .. })
