@@ -335,6 +335,56 @@ test "thresholds that don't match their plan are pointed out" with scenarios {
   })
 }
 
+// Changes the first place in the file's thresholds that has this text.
+fn with_thresholds_edited(contents: Str, was: Str, now: Str) -> Text {
+  (plan, thresholds) = contents.cut_text(`"thresholds"`)
+  (before, after) = (thresholds else panic("there are no thresholds")).cut_text(was)
+  "{plan}\"thresholds\"{before}{now}{after else panic("the thresholds have no {was}")}"
+}
+
+test "a wrong number in the thresholds gets a notice, and a save mends it" with scenarios {
+  scenarios.run(main, autostart: false, () => {
+    speaker = "\"speaker\": \{\n              \"count\": "
+    (was, now) = each(
+      (`"down_below_kbps": 1636`, `"down_below_kbps": -1`),
+      (`"rung": 0`, `"rung": -1`),
+      ("{speaker}1", "{speaker}-1"),
+      ("{speaker}1", "{speaker}70000"),
+    )
+    write_file("plan.json", with_thresholds_edited(file_with(15), was, now))
+    program = start()
+    press(program, "", "The file's thresholds don't match its plan.")
+    press(program, "q", "Save your changes?")
+    press(program, escape, "unsaved")
+    press(program, "s", "Saved")
+    expect read_file("plan.json") == file_with(15)
+  })
+}
+
+test "an unknown level in an old file's thresholds only makes them out of date" with scenarios {
+  scenarios.run(main, autostart: false, () => {
+    contents = with_thresholds_edited(old_sample, `"detail": "high"`, `"detail": "720p"`)
+    write_file("plan.json", contents)
+    press(start(), "", "The thresholds are out of date too.")
+  })
+}
+
+test "thresholds of the wrong shape are refused, as is a wrong count in the plan" with scenarios {
+  scenarios.run(main, autostart: false, () => {
+    good = each(file_with(15), old_sample)
+    contents = each(
+      with_thresholds_edited(good, `"down_below_kbps": 1636`, `"down_below_kbps": 1.5`),
+      with_thresholds_edited(good, `"up_at_kbps": 1882,`, ""),
+      with_thresholds_edited(good, `"rung": 0`, `"rung": 0, "note": ""`),
+      good.replace(`"thumbnails": 12`, `"thumbnails": -1`),
+    )
+    write_file("plan.json", contents)
+    refused = run_command("plan.json")
+    expect refused.exit_code == 1 and refused.stderr.contains("can't open that plan")
+    expect read_file("plan.json") == contents
+  })
+}
+
 test "out-of-date thresholds are unsaved until a save, whatever is undone" with scenarios {
   scenarios.run(main, autostart: false, () => {
     var by_hand = Saved(sample.starting_plan)
