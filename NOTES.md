@@ -91,7 +91,8 @@
   opens with a notice, and the next save mends it.
 - A file isn't valid if a list breaks the rules above, a cost is missing or left over, or a step names a
   level that its list lacks. The message names the stream, and the level if there is one. Steps and costs
-  have to spell a name exactly as its list does. An unknown name in `receives` only makes the thresholds
-  out of date.
+  have to spell a name exactly as its list does.
+- In either form, a wrong whole number or a wrong name anywhere in `thresholds` only makes them out of date.
+  A stream's name in `receives` is a field's, so an unknown one is refused. 1.0 and 1e3 aren't whole numbers.
 - A file in the old form, with high, medium and low and no lists, opens with the sample's names for them. A
   notice says that the next save writes names in their place, and also if the thresholds were out of date.

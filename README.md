@@ -112,6 +112,11 @@ or have no call while a rung fits. **Nor does it prolong a silence.** A call on 
 climbs by rule 3, with its margin and its wait. A stream that costs nothing is still received, so go by the
 counts, and not by a `down_below_kbps` of 0. All those changes can come sooner than the settling time.
 
+If you edit `thresholds`, in either form, a wrong whole number or a wrong name only makes them out of date: the
+file opens with a notice, and the next save mends it. A number there can be read if it's from
+-9,223,372,036,854,775,808 to 9,223,372,036,854,775,807. One beyond that is refused, as is a missing or unknown
+field, or a value of the wrong kind, such as 1.5.
+
 ## What's proved
 For any ladder, levels, costs, meeting, margin, wait, settling time and speeds:
 

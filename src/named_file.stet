@@ -9,7 +9,7 @@ import ./costs { Costs, Kbps, StreamCosts, Total }
 import ./levels { Level, LevelName, LevelNames, Side, flaw_in_name, is_same_name, max_levels }
 import ./plan { Caution, Meetings, Plan }
 import ./quality { Call, Count, Cut, Feed, PerStream, Step, Stream }
-import ./saved { MeetingThresholds, Saved, SavedRung }
+import ./saved { MeetingThresholds, Saved, SavedRung, WrongThreshold }
 
 // A file that's written by hand can leave the thresholds out.
 pub data NamedFile { plan: NamedPlan, thresholds: List<NamedThresholds> = [] }
@@ -36,15 +36,16 @@ pub data NamedCosts {
 
 pub data NamedThresholds { meeting: Text, rungs: List<NamedRung> }
 
+// Any whole number and any name can be read here, so that a wrong one can't get the plan refused.
 pub data NamedRung {
-  rung: Size,
-  down_below_kbps: Total,
+  rung: Int,
+  down_below_kbps: Int,
   up_at_kbps: Int,
   receives: PerStream<NamedFeed>,
 }
 
 // A level that's left out is the first in its list.
-pub data NamedFeed { count: Count, detail: Text? = none, rate: Text? = none }
+pub data NamedFeed { count: Int, detail: Text? = none, rate: Text? = none }
 
 // Writing
 
@@ -137,7 +138,8 @@ Flaw is Shown {
   fn text(self) -> LogLine { system.unquoted_line("{@stream.name}: {@problem}") }
 }
 
-// Thresholds that name a level that the plan lacks are only out of date, so they're left out.
+// Thresholds with a number out of range, or a level that the plan lacks, are only out of date, so
+// they're left out.
 pub fn NamedFile.to_saved(self) -> Saved {
   claim succeeds == @plan.is_sound()
   claim if succeeds { @is_read_as(result) }
@@ -270,11 +272,11 @@ fn NamedRung.to_rung(self, costs: Costs) -> SavedRung {
   }
 
   SavedRung {
-    rung: @rung,
-    down_below_kbps: @down_below_kbps,
+    rung: Size.of(@rung) else fail WrongThreshold {},
+    down_below_kbps: Total.of(@down_below_kbps) else fail WrongThreshold {},
     up_at_kbps: @up_at_kbps,
     receives: @receives.map((stream, feed) => Feed {
-      count: feed.count,
+      count: Count.of(feed.count) else fail WrongThreshold {},
       detail: if feed.detail is some(name) { level_named(costs, stream, :detail, name) } else { 0 },
       rate: if feed.rate is some(name) { level_named(costs, stream, :rate, name) } else { 0 },
     }),

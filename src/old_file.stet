@@ -5,7 +5,7 @@ import ./costs { Kbps, StreamCosts, Total }
 import ./levels { Level, LevelName }
 import ./plan { Caution, Meetings, Plan }
 import ./quality { Count, Feed, PerStream, Step, Stream }
-import ./saved { MeetingThresholds, Saved, SavedRung }
+import ./saved { MeetingThresholds, Saved, SavedRung, WrongThreshold }
 
 pub data OldFile { plan: OldPlan, thresholds: List<OldThresholds> = [] }
 pub OldFile is Json { is_saved = true }
@@ -25,14 +25,22 @@ pub data OldStep { stream: Stream, cut: OldCut }
 pub data OldCosts { media: PerLevel<PerLevel<Kbps>>, overhead: PerLevel<Kbps> }
 pub data OldThresholds { meeting: Text, rungs: List<OldRung> }
 
-pub data OldRung {
-  rung: Size,
-  down_below_kbps: Total,
-  up_at_kbps: Int,
-  receives: PerStream<OldFeed>,
+// Any whole number and any name can be read here, so that a wrong one can't get the plan refused.
+pub data OldRung { rung: Int, down_below_kbps: Int, up_at_kbps: Int, receives: PerStream<OldFeed> }
+
+pub data OldFeed { count: Int, detail: ReceivedLevel = :high, rate: ReceivedLevel = :high }
+
+pub table ReceivedLevel | level: Level? {
+  high                  | 0
+  medium                | 1
+  low                   | 2
+  unknown               | none
 }
 
-pub data OldFeed { count: Count, detail: OldLevel = :high, rate: OldLevel = :high }
+pub ReceivedLevel is Shown, FromText {
+  fn text(self) -> Text { @name }
+  fn read(text: Str) -> ReceivedLevel? { ReceivedLevel.from_name(text) else :unknown }
+}
 
 // What the pages called high, medium and low.
 table detail_names(stream: Stream) -> [Str; 3] {
@@ -56,6 +64,8 @@ pub fn is_in_old_form(contents: [u8]) -> Bool {
     and costs.any(each => each.at("overhead").at("high").has_value())
 }
 
+// Thresholds with a number out of range, or an unknown level, are only out of date, so they're left
+// out.
 pub fn OldFile.to_saved(self) -> Saved {
   Saved {
     plan: Plan {
@@ -65,10 +75,7 @@ pub fn OldFile.to_saved(self) -> Saved {
       caution: @plan.caution,
       conditions: @plan.conditions,
     },
-    thresholds: @thresholds.map(entry => MeetingThresholds {
-      meeting: entry.meeting,
-      rungs: entry.rungs.map(rung => rung.to_rung()),
-    }),
+    thresholds: @thresholds.map(entry => entry.to_thresholds()) catch _ { [] },
     is_old: true,
   }
 }
@@ -97,15 +104,19 @@ fn OldStep.to_step(self) -> Step {
   }
 }
 
+fn OldThresholds.to_thresholds(self) -> MeetingThresholds {
+  MeetingThresholds { meeting: @meeting, rungs: @rungs.map(rung => rung.to_rung()) }
+}
+
 fn OldRung.to_rung(self) -> SavedRung {
   SavedRung {
-    rung: @rung,
-    down_below_kbps: @down_below_kbps,
+    rung: Size.of(@rung) else fail WrongThreshold {},
+    down_below_kbps: Total.of(@down_below_kbps) else fail WrongThreshold {},
     up_at_kbps: @up_at_kbps,
     receives: @receives.map((_, feed) => Feed {
-      count: feed.count,
-      detail: feed.detail.to_level(),
-      rate: feed.rate.to_level(),
+      count: Count.of(feed.count) else fail WrongThreshold {},
+      detail: feed.detail.level else fail WrongThreshold {},
+      rate: feed.rate.level else fail WrongThreshold {},
     }),
   }
 }

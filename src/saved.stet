@@ -21,6 +21,9 @@ pub data MeetingThresholds { meeting: Text, rungs: List<SavedRung> }
 // `receives` is here so that a calling app needn't apply the steps itself.
 pub data SavedRung { rung: Size, down_below_kbps: Total, up_at_kbps: Int, receives: Call }
 
+// A file's thresholds have a number or a name that no save could have written.
+pub data WrongThreshold {}
+
 pub fn Saved.new(plan: Plan) -> Saved {
   claim result.plan == plan and not result.is_old
   claim result.thresholds.size == plan.meetings.size

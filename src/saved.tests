@@ -100,8 +100,9 @@ test "so does each of these, in each field" {
   expect_only_out_of_date(each(false, true), each(0..first_places), number, name)
 }
 
-test "a value of the wrong kind in the thresholds is refused" {
-  written = each("1.5", "true", "[]", "the other kind")
+test "a value of the wrong kind in the thresholds is refused, as is a number beyond the limit" {
+  written =
+    each("1.5", "true", "[]", "the other kind", "9223372036854775808", "-9223372036854775809")
   (contents, _) = with_value(each(false, true), each(0..first_places), was => {
     other_kind = if was is :number(_) { json.from_text("1") } else { json.from_int(1) }
     json.Tree.read_json(written) else other_kind
