@@ -105,8 +105,9 @@ proof fn keeps_to_the_course(
   second = seen - 1
   keeps_to_the_course(in_file, rungs, caution, speeds, course, second)
 
-  // The app is settling exactly when the replay is, so if it stays, so did the replay.
   before = app_after(in_file, caution, speeds[..second])
+
+  // The app is settling exactly when the replay is, so if it stays, so did the replay.
   prove (second < before.settled_at) == is_settling(course, second, caution.settle_seconds)
   if stays(in_file, before, second, speeds[second]) { return }
 
