@@ -183,23 +183,24 @@ For any ladder, levels, costs, meeting, margin, wait, settling time and speeds:
 - A plan that has just been read counts as unsaved exactly when its file is in the old form, or has
   other thresholds than a save would write. A plan also counts as unsaved once a save fails, for whatever
   reason, or finds that the file has changed.
-- Asking to quit does so exactly when the plan counts as saved, and a look at the file finds it as it was
-  last opened or saved. Otherwise it opens "Save your changes?", and the plan counts as unsaved. That an edit
-  makes the plan unsaved is only tested. So is that it stays unsaved for as long as it should.
+- A request to quit is granted exactly when the plan counts as saved, and a look at the file finds it as it
+  was last opened or saved. Otherwise it opens "Save your changes?", and the plan counts as unsaved. That an
+  edit makes the plan unsaved is only tested. So is that it stays unsaved for as long as it should, and so that
+  the file has the plan on your screen whenever `q` doesn't ask.
 
 ## Where the proofs stop
 - They don't rule out a panic or a hang.
 - They stop before the screens and keys. That a page asks about the right plan and meeting, and shows
   the answer in the right words and place, is only tested. So are the lines of the bill, that `q` and
-  Ctrl-C go through the question about unsaved changes, and that a save is told to overwrite only after
+  Ctrl-C make that request to quit, and that a save is told to overwrite only after
   you answer `y`.
 - The calling app in the proof is a model of the four rules, in src/calling_app.stet.
 - That the program starts with the plan in your file, and with the sample only if there's no file, is only
   tested.
 - They stop where the library reads and writes the file. That it's the right file, that a change
-  by something else is noticed, and that a save is all or nothing are only tested: with another writer,
-  two runs at once, a failing disk and a power cut. A change that another program makes in the instant
-  before the write can be missed.
+  by something else is noticed, that looking at it doesn't hang, and that a save is all or nothing are only
+  tested: with another writer, two runs at once, a pipe, a failing disk and a power cut. A change that another
+  program makes in the instant before the write, or just after `q` has looked, can be missed.
 
 ## What else is only tested
 - Editing anything but the lists of levels, undo, and that a key changes the marked level.

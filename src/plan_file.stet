@@ -106,8 +106,12 @@ pub fn PlanFile.quit(self, edit app: App, ending: Ending) {
 // grown can't be the one that was last seen, and may not fit in memory, so that's too large.
 fn PlanFile.read(self) -> List<u8>? {
   claim never uses files except [files.read]
-  claim if succeeds and result is some(contents) {
-    any io.File.read_all(_, _) returned found { found == contents }
+  claim if succeeds {
+    if result is some(contents) {
+      any io.File.read_all(_, _) returned found { found == contents }
+    } else {
+      file_details.open_regular_file failed io.Error { reason: :missing | :not_folder, .. }
+    }
   }
 
   file = file_details.open_regular_file(@path) catch e {
