@@ -185,8 +185,9 @@ For any ladder, levels, costs, meeting, margin, wait, settling time and speeds:
   reason, or finds that the file has changed.
 - A request to quit is granted exactly when the plan counts as saved, and a look at the file finds it as it
   was last opened or saved. Otherwise it opens "Save your changes?", and the plan counts as unsaved. That an
-  edit makes the plan unsaved is only tested. So is that it stays unsaved for as long as it should, and so that
-  the file has the plan on your screen whenever `q` doesn't ask.
+  edit makes the plan unsaved is only tested, as is that it stays unsaved for as long as it should. So the whole
+  promise is only tested: apart from a new file's untouched sample, the file has the plan on your screen whenever
+  `q` doesn't ask.
 
 ## Where the proofs stop
 - They don't rule out a panic or a hang.
