@@ -3,6 +3,7 @@ import extra/term_ui as ui
 import extra/tui { Frame }
 import ./app { App }
 import ./dialogs
+import ./fixtures { squeezed }
 import ./plan { Plan }
 import ./sample
 import ./view
@@ -30,7 +31,7 @@ pub fn Driver.render(edit self) -> Frame {
 // Types the keys, and returns the screen's text with each run of spaces shortened to one.
 pub fn Driver.press(edit self, keys: Str) -> Text {
   @session.send_keys(keys, uses_alt: false)
-  @render().text().lines().map(line => line.words().list().join(" ")).join("\n")
+  squeezed(@render().text())
 }
 
 // Adds a step from the list, below a rung of the Ladder page.

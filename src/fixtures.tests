@@ -7,6 +7,19 @@ import ./levels { Level, LevelName, LevelNames, Side, is_taken }
 import ./plan { Caution, Meetings, Plan }
 import ./quality { Cut, PerStream, Step, Stream, full_quality }
 import ./sample
+import ./saved { Saved }
+
+// The sample, as the program saves it.
+pub const sample_file: Text = Saved(sample.starting_plan).to_json()
+
+pub fn sample_file_with_margin(margin_percent: u8) -> Text {
+  var plan = sample.starting_plan
+  plan.caution.margin_percent = margin_percent
+  Saved(plan).to_json()
+}
+
+// A file that's written by hand needn't have any.
+pub fn sample_file_without_thresholds() -> Text { Saved { plan: sample.starting_plan }.to_json() }
 
 // The sample, as the program saved it when every level was high, medium or low.
 pub const old_sample: Text = json.pretty(old_sample_lines.utf8_lossy()) + "\n"
@@ -15,6 +28,11 @@ const old_sample_lines: [u8] = embed "old_sample.json"
 // The sample, as the program saved it just before plans had a settling time.
 pub const sample_before_settling: Text = json.pretty(before_settling_lines.utf8_lossy()) + "\n"
 const before_settling_lines: [u8] = embed "sample_before_settling.json"
+
+// Trims each line, and shortens each run of spaces in it to one.
+pub fn squeezed(text: Str) -> Text {
+  text.lines().map(line => line.words().list().join(" ")).join("\n")
+}
 
 // Rungs for a test that only looks at their totals.
 pub fn rungs_costing(totals: [Total]) -> List<Rung> {

@@ -7,7 +7,10 @@ import server/scenarios {
   HostProcess, becomes_true, main_host, read_file, run_command, start_command, write_file,
 }
 import ./driver { down, escape }
-import ./fixtures { old_sample, sample_before_settling }
+import ./fixtures {
+  old_sample, sample_before_settling, sample_file, sample_file_with_margin,
+  sample_file_without_thresholds, squeezed,
+}
 import ./plan { Plan }
 import ./sample
 import ./saved { Saved }
@@ -107,12 +110,6 @@ type Action =
 
 type Actions = List<Action> where it.size <= 12
 
-fn file_with(margin: u8) -> Text {
-  var plan = sample.starting_plan
-  plan.caution.margin_percent = margin
-  Saved(plan).to_json()
-}
-
 type Obstacle = folder | pipe | link_to_itself | no_permission
 
 // Puts the obstacle in the file's place while it acts, and then puts back what was there.
@@ -141,10 +138,11 @@ type FirstFile = missing | as_saved | on_one_line | out_of_date | without_thresh
 fn contents_of(first: FirstFile) -> Text? {
   match first {
     :missing => none
-    :as_saved => file_with(15)
-    :on_one_line => file_with(15).replace("\n", "")
-    :out_of_date => file_with(16).replace(`"margin_percent": 16`, `"margin_percent": 15`)
-    :without_thresholds => Saved { plan: sample.starting_plan }.to_json()
+    :as_saved => sample_file
+    :on_one_line => sample_file.replace("\n", "")
+    :out_of_date =>
+      sample_file_with_margin(16).replace(`"margin_percent": 16`, `"margin_percent": 15`)
+    :without_thresholds => sample_file_without_thresholds()
   }
 }
 
@@ -177,7 +175,8 @@ fn expect_model_to_match(first: FirstFile, actions: [Action]) {
 
         needs_a_save = on_disk != seen and not agrees
         if on_disk == seen or agrees {
-          (kept, on_disk, seen) = (margin, file_with(margin), file_with(margin))
+          (kept, on_disk, seen) =
+            (margin, sample_file_with_margin(margin), sample_file_with_margin(margin))
         }
       }
       :blocked_save(obstacle) => {
@@ -185,8 +184,8 @@ fn expect_model_to_match(first: FirstFile, actions: [Action]) {
         needs_a_save = true
       }
       :other_saves(theirs) => {
-        on_disk = file_with(theirs)
-        write_file("plan.json", file_with(theirs))
+        on_disk = sample_file_with_margin(theirs)
+        write_file("plan.json", sample_file_with_margin(theirs))
       }
       :other_scribbles => {
         on_disk = "shopping list"
@@ -228,7 +227,7 @@ fn expect_model_to_match(first: FirstFile, actions: [Action]) {
 // thresholds. Only a new file's untouched sample can do without one.
 fn expect_nothing_is_lost(margin_on_screen: Margin, is_new: Bool) {
   if read_file("plan.json") is some(contents) {
-    expect Saved.from_json(contents) == Saved.from_json(file_with(margin_on_screen))
+    expect Saved.from_json(contents) == Saved.from_json(sample_file_with_margin(margin_on_screen))
   } else {
     expect is_new and margin_on_screen == 15
   }
@@ -283,7 +282,7 @@ test "y replaces a change that's made while its question is open" with scenarios
     press(program, "s", "Replace it?")
     write_file("plan.json", "longer shopping list")
     press(program, "y", "Saved")
-    expect read_file("plan.json") == file_with(15)
+    expect read_file("plan.json") == sample_file
   })
 }
 
@@ -303,7 +302,7 @@ test "a save on the way out asks too, and only quits once it's made" with scenar
 
 test "a save that fails says so, and keeps the program open" with scenarios {
   scenarios.run(main, autostart: false, () => {
-    write_file("plan.json", Saved(sample.starting_plan).to_json())
+    write_file("plan.json", sample_file)
     program = start()
     main_host().edit_disk(disk => disk.free_bytes = 0)
     press(program, "7m40\rqs", "Not saved")
@@ -327,11 +326,11 @@ test "a file that isn't a plan is refused, and left alone" with scenarios {
 
 test "thresholds that don't match their plan are pointed out" with scenarios {
   scenarios.run(main, autostart: false, () => {
-    write_file("plan.json", Saved { plan: sample.starting_plan }.to_json())
+    write_file("plan.json", sample_file_without_thresholds())
     program = start()
     press(program, "", "don't match")
     press(program, "s", "Saved")
-    expect read_file("plan.json") == Saved(sample.starting_plan).to_json()
+    expect read_file("plan.json") == sample_file
   })
 }
 
@@ -351,13 +350,13 @@ test "a wrong number in the thresholds gets a notice, and a save mends it" with 
       ("{speaker}1", "{speaker}-1"),
       ("{speaker}1", "{speaker}70000"),
     )
-    write_file("plan.json", with_thresholds_edited(file_with(15), was, now))
+    write_file("plan.json", with_thresholds_edited(sample_file, was, now))
     program = start()
     press(program, "", "The file's thresholds don't match its plan.")
     press(program, "q", "Save your changes?")
     press(program, escape, "unsaved")
     press(program, "s", "Saved")
-    expect read_file("plan.json") == file_with(15)
+    expect read_file("plan.json") == sample_file
   })
 }
 
@@ -371,7 +370,7 @@ test "an unknown level in an old file's thresholds only makes them out of date" 
 
 test "thresholds of the wrong shape are refused, as is a wrong count in the plan" with scenarios {
   scenarios.run(main, autostart: false, () => {
-    good = each(file_with(15), old_sample)
+    good = each(sample_file, old_sample)
     contents = each(
       with_thresholds_edited(good, `"down_below_kbps": 1636`, `"down_below_kbps": 1.5`),
       with_thresholds_edited(good, `"up_at_kbps": 1882,`, ""),
@@ -431,15 +430,15 @@ test "undoing a level's removal gets back to the plan that was saved" with scena
 test "levels named low and high come back, and a step to an unknown one is refused" with scenarios {
   scenarios.run(main, autostart: false, () => {
     first = start()
-    ladder = screen(first).lines()[2..20].map(line => line.words().list().join(" "))
+    ladder = squeezed(screen(first)).lines()[2..20].join("\n")
     press(first, "2{down.repeat(4)}rlow\r{down}{down}rhigh\rs", "Saved")
     first.type_text("q")
     expect first.wait_for_exit(5s) == 0
 
     second = start()
     expect screen(second).contains("q quit") and not screen(second).contains("unsaved")
-    expect screen(second).lines()[2..20].map(line => line.words().list().join(" "))
-      == ladder.map(line => line.replace("11 Speaker to 180p", "11 Speaker to high"))
+    expect squeezed(screen(second)).lines()[2..20].join("\n")
+      == ladder.replace("11 Speaker to 180p", "11 Speaker to high")
     second.type_text("q")
     expect second.wait_for_exit(5s) == 0
 
@@ -490,7 +489,7 @@ test "a new settling time is unsaved until it's undone, and moves no threshold" 
     program = start()
     press(program, "s", "Saved")
     press(program, "7t10\r", "unsaved")
-    expect screen(program).words().list().join(" ").contains("4 Speaker to 360p 736 847")
+    expect squeezed(screen(program)).contains("4 Speaker to 360p 736 847")
     press(program, "6", "Dead air")
     expect screen(program).contains("Settling: 10 s.")
     press(program, "u", "Settling: 0 s.")
@@ -507,7 +506,7 @@ test "a settling time is saved and comes back, and a file with 256 is refused" w
     contents = read_file("plan.json") else panic("nothing was saved")
     file = json.parse(contents)
     expect file.at("plan").at("caution").at("settle_seconds").int() == 10
-    expect file.at("thresholds").json() == json.parse(file_with(15)).at("thresholds").json()
+    expect file.at("thresholds").json() == json.parse(sample_file).at("thresholds").json()
 
     second = start()
     expect screen(second).contains("q quit") and not screen(second).contains("unsaved")
@@ -556,7 +555,7 @@ test "Ctrl-C asks too, while the question about replacing the file is open" with
 
 test "a save that fails doesn't clear what's known of the file" with scenarios {
   scenarios.run(main, autostart: false, () => {
-    write_file("plan.json", Saved { plan: sample.starting_plan }.to_json())
+    write_file("plan.json", sample_file_without_thresholds())
     program = start()
     if each(false, true) {
       write_file("plan.json", "shopping list")
@@ -591,7 +590,7 @@ test "a plan whose folder has gone is unsaved from a failed save until a good on
     press(program, "y", "Saved")
     program.type_text("q")
     expect program.wait_for_exit(5s) == 0
-    expect read_file("w/plan.json") == file_with(40)
+    expect read_file("w/plan.json") == sample_file_with_margin(40)
   })
 }
 
@@ -624,7 +623,7 @@ test "q asks if the file has become a pipe, and leaves the pipe alone" with scen
 
 test "Ctrl-C asks if another run has overwritten the save" with scenarios {
   scenarios.run(main, autostart: false, () => {
-    write_file("plan.json", file_with(15))
+    write_file("plan.json", sample_file)
     (first, second) = (start(), start())
     press(first, "7m40\rs", "Saved")
     press(second, "7m50\rs", "Replace it?")

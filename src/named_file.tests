@@ -1,26 +1,27 @@
+import ./fixtures { sample_file }
 import ./sample
 
 // The sample's file, with no spaces between its parts.
-const sample_text: Text = json.encode(NamedFile(Saved(sample.starting_plan)))
+const compact_file: Text = json.parse(sample_file).json()
 
 // Why the sample's file is refused once it's been edited.
 fn refusal(was: Str, now: Str) -> Text {
-  expect sample_text.contains(was)
-  _ = Saved.from_json(sample_text.replace(was, now)) catch e { return "{e}" }
+  expect compact_file.contains(was)
+  _ = Saved.from_json(compact_file.replace(was, now)) catch e { return "{e}" }
   "it opened"
 }
 
 const details = `"details":["720p","360p","180p"]`
 
 test "the file has each list in order, and its costs and steps by name" {
-  expect sample_text.contains(`"speaker":{` + details + `,"rates":["30 fps","15 fps","7 fps"],`)
-  expect sample_text.contains(`"360p":{"30 fps":600,"15 fps":400,"7 fps":260}`)
-  expect sample_text.contains(`"overhead":{"30 fps":80,"15 fps":50,"7 fps":30}`)
-  expect sample_text.contains(`{"stream":"speaker","cut":{"detail":"360p"}}`)
+  expect compact_file.contains(`"speaker":{` + details + `,"rates":["30 fps","15 fps","7 fps"],`)
+  expect compact_file.contains(`"360p":{"30 fps":600,"15 fps":400,"7 fps":260}`)
+  expect compact_file.contains(`"overhead":{"30 fps":80,"15 fps":50,"7 fps":30}`)
+  expect compact_file.contains(`{"stream":"speaker","cut":{"detail":"360p"}}`)
 }
 
 test "costs and steps stay with their levels when a list is reordered by hand" {
-  plan = Saved.from_json(sample_text.replace(details, `"details":["720p","180p","360p"]`)).plan
+  plan = Saved.from_json(compact_file.replace(details, `"details":["720p","180p","360p"]`)).plan
   expect plan.costs.speaker.media[1] == [200, 130, 90] and plan.steps[3].cut == :detail(2)
 }
 
@@ -69,13 +70,14 @@ test "a step can only name a level in its own stream's list" {
 
 test "an unknown level in what's received only makes the thresholds out of date" {
   edited = each(`"detail":"480p","rate"`, `"detail":"","rate"`)
-  found = Saved.from_json(sample_text.replace(`"detail":"360p","rate"`, edited))
+  found = Saved.from_json(compact_file.replace(`"detail":"360p","rate"`, edited))
   expect found.plan == sample.starting_plan and not found.is_up_to_date()
 }
 
 test "a detail or rate that's left out matches the first in its list" {
-  expect Saved.from_json(sample_text.replace(`,"detail":"rich","rate":"20 ms"`, "")).is_up_to_date()
-  expect not Saved.from_json(sample_text.replace(`,"detail":"muffled"`, "")).is_up_to_date()
+  expect Saved.from_json(compact_file.replace(`,"detail":"rich","rate":"20 ms"`, ""))
+    .is_up_to_date()
+  expect not Saved.from_json(compact_file.replace(`,"detail":"muffled"`, "")).is_up_to_date()
 }
 
 test "levels that are named high, medium and low don't make a file an old one" {

@@ -1,11 +1,10 @@
 import sim
 import system { FakeDisk }
-
-const old_contents = Saved(sample.starting_plan).to_json()
+import ./fixtures { sample_file }
 
 fn disk_with_sample() -> FakeDisk {
   var disk = FakeDisk.new()
-  disk.files["plan.json"] = copy old_contents.bytes
+  disk.files["plan.json"] = copy sample_file.bytes
   disk
 }
 
@@ -23,5 +22,5 @@ test "whatever fails, the file holds the old plan or the new one, and a save tha
   new_contents = Saved(app.plan).to_json()
   contents = Fs.files.get("plan.json") else panic("the file is gone")
   expect contents == new_contents.bytes
-    or (app.has_unsaved_changes() and contents == old_contents.bytes)
+    or (app.has_unsaved_changes() and contents == sample_file.bytes)
 }

@@ -1,13 +1,11 @@
 import ./connections { Conditions, Connection }
 import ./driver { Driver, down, right }
-import ./fixtures { DrawnPlan, old_sample, sample_before_settling }
+import ./fixtures { DrawnPlan, old_sample, sample_before_settling, sample_file }
 import ./plan { Caution }
 import ./quality { PerStream, Step, Stream }
 import ./replay { Replay }
 import ./sample
 import ./words
-
-const sample_text = Saved(sample.starting_plan).to_json()
 
 test "any plan reads back as it was saved" (drawn: DrawnPlan) {
   plan = drawn.plan()
@@ -27,7 +25,7 @@ test "a plan that breaks a rule is refused" {
     (`"seed": 1`, `"seed": 1, "colour": 2`),
     (`"stream": "screen"`, `"stream": "chat"`),
   )
-  expect Saved.from_json(sample_text.replace(was, now)) fails json.Error { .. }
+  expect Saved.from_json(sample_file.replace(was, now)) fails json.Error { .. }
 }
 
 test "the settling time is always written, and changes nothing else in the file" {
@@ -39,7 +37,7 @@ test "the settling time is always written, and changes nothing else in the file"
 }
 
 test "thresholds go out of date when a cost is edited by hand" {
-  expect not Saved.from_json(sample_text.replace(`"30 fps": 1500`, `"30 fps": 1400`))
+  expect not Saved.from_json(sample_file.replace(`"30 fps": 1500`, `"30 fps": 1400`))
     .is_up_to_date()
 }
 
@@ -59,7 +57,7 @@ fn paths_in(value: json.Tree, path: [Text]) -> List<List<Text>> {
 
 // The sample's file, with one of the values in its thresholds replaced. Also says if that differs.
 fn with_value(is_old: Bool, place: Size, new_value: fn(json.Tree) -> json.Tree) -> (Text, Bool) {
-  var file = json.parse(if is_old { old_sample } else { sample_text }).tree()
+  var file = json.parse(if is_old { old_sample } else { sample_file }).tree()
   paths = paths_in(file.get("thresholds") else panic("there are no thresholds"), ["thresholds"])
   differs = file.edit_at(paths[place % paths.size].map(step => step[..]), value => {
     replace(edit value, new_value(value)) != value

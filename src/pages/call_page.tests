@@ -1,5 +1,5 @@
 import ../driver { Driver, down, left, screen_after, up }
-import ../fixtures { DrawnPlan, plan_with_full_lists }
+import ../fixtures { DrawnPlan, plan_with_full_lists, squeezed }
 import ../words
 
 test "the bill lists each stream and its overhead, and what's left over" {
@@ -74,5 +74,3 @@ test "this page and the Speeds page show what's received of every stream, whatev
     expect on_call.contains(if stream is :voices { spoken } else { in_full })
   }
 }
-
-fn squeezed(text: Str) -> Text { text.words().list().join(" ") }
