@@ -1,8 +1,6 @@
 // These tests run the real main on a simulated machine.
-import file_details
 import io
 import json
-import extra/tui
 import server/scenarios {
   HostProcess, becomes_true, main_host, read_file, run_command, start_command, write_file,
 }
@@ -11,31 +9,15 @@ import ./fixtures {
   old_sample, sample_before_settling, sample_file, sample_file_with_margin,
   sample_file_without_thresholds, squeezed,
 }
-import ./plan { Plan }
+import ./runs/program {
+  Obstacle, ctrl_c, expect_refusal, press, quit_with, saved_margin, saved_plan, screen, start,
+  start_with, with_obstacle,
+}
 import ./sample
 import ./saved { Saved }
 
-fn screen(program: HostProcess) -> Text {
-  var pane = tui.Pane.new(80, 24, 0)
-  _ = pane.push(program.terminal_output().bytes)
-  pane.frame(0).text()
-}
-
-// Types the keys, and waits for the screen to show the text.
-fn press(program: HostProcess, keys: Str, expected: Str) {
-  program.type_text(keys)
-  expect becomes_true(5s, () => screen(program).contains(expected))
-}
-
-fn start(path: Str = "plan.json") -> HostProcess {
-  program = start_command(path, has_terminal: true)
-  press(program, "", "Full quality")
-  program
-}
-
-fn saved_plan() -> Plan? { Saved.from_json(try read_file("plan.json")).plan }
-
-fn saved_margin() -> u8? { saved_plan()?.caution.margin_percent }
+// Runs the scene on a simulated machine, where it can start the real main.
+pub fn on_a_machine(scene: fn()) { scenarios.run(main, autostart: false, scene) }
 
 // What a calling app reads for one of One-to-one's rungs: its two thresholds, and its speaker.
 fn saved_speaker(rung: Int) -> (Int, Int, Text) {
@@ -50,14 +32,13 @@ fn saved_speaker(rung: Int) -> (Int, Int, Text) {
 }
 
 test "what's saved comes back in the next run" with scenarios {
-  scenarios.run(main, autostart: false, () => {
+  on_a_machine(() => {
     first = start()
     press(first, "", "new file")
     press(first, "{down}x", "unsaved")
     press(first, "s", "Saved")
     press(first, "7m40\rs", "Saved")
-    first.type_text("q")
-    expect first.wait_for_exit(5s) == 0
+    quit_with(first, "q")
     expect saved_plan()?.steps == sample.starting_plan.steps[1..]
 
     second = start()
@@ -67,17 +48,18 @@ test "what's saved comes back in the next run" with scenarios {
 }
 
 test "quitting asks about unsaved changes" with scenarios {
-  scenarios.run(main, autostart: false, () => {
-    (answer, exit_code, margin) = each(("s", 0, some(u8(40))), ("d", 0, none), ("\x03", 130, none))
+  on_a_machine(() => {
+    (answer, exit_code, margin) =
+      each<(Str, Int, u8?)>(("s", 0, 40), ("d", 0, none), (ctrl_c, 130, none))
     program = start()
-    press(program, "7m40\r" + each("q", "\x03"), "Save your changes?")
-    program.type_text(answer)
-    expect program.wait_for_exit(5s) == exit_code and saved_margin() == margin
+    press(program, "7m40\r" + each("q", ctrl_c), "Save your changes?")
+    quit_with(program, answer, exit_code)
+    expect saved_margin() == margin
   })
 }
 
 test "when two runs save at once, one wins and the other is asked" with scenarios {
-  scenarios.run(main, autostart: false, () => {
+  on_a_machine(() => {
     runs = [start(), start()]
     press(runs[0], "7m0\r", "margin of 0%")
     press(runs[1], "7m1\r", "margin of 1%")
@@ -109,28 +91,6 @@ type Action =
   | quit(key: QuitKey, blocked_by: Obstacle?)
 
 type Actions = List<Action> where it.size <= 12
-
-type Obstacle = folder | pipe | link_to_itself | no_permission
-
-// Puts the obstacle in the file's place while it acts, and then puts back what was there.
-fn with_obstacle<E>(chosen: Obstacle?, act: fn() fails E) {
-  obstacle = chosen else return act()
-  contents = read_file("plan.json")
-  io.remove("plan.json")
-  match obstacle {
-    :folder => io.make_folders("plan.json")
-    :pipe => file_details.make_pipe("plan.json", 0x1a4)
-    :link_to_itself => file_details.make_symlink("plan.json", "plan.json")
-    :no_permission => {
-      write_file("plan.json", contents else "")
-      file_details.chmod("plan.json", 0)
-    }
-  }
-
-  act()
-  io.remove("plan.json")
-  if contents is some(text) { write_file("plan.json", text) }
-}
 
 type FirstFile = missing | as_saved | on_one_line | out_of_date | without_thresholds
 
@@ -198,8 +158,8 @@ fn expect_model_to_match(first: FirstFile, actions: [Action]) {
       :quit(key, blocked_by) => {
         is_unsaved = needs_a_save or margin != kept
         if not is_unsaved and on_disk == seen and blocked_by is none {
-          program.type_text(key.typed)
-          expect program.wait_for_exit(5s) == key.exit_code and read_file("plan.json") == on_disk
+          quit_with(program, key.typed, exit_code: key.exit_code)
+          expect read_file("plan.json") == on_disk
           is_new = first is :missing and not has_tried_saving
           return expect_nothing_is_lost(margin, is_new)
         }
@@ -219,8 +179,8 @@ fn expect_model_to_match(first: FirstFile, actions: [Action]) {
   }
 
   press(program, "q", "Save your changes?")
-  program.type_text("d")
-  expect program.wait_for_exit(5s) == 0 and read_file("plan.json") == on_disk
+  quit_with(program, "d")
+  expect read_file("plan.json") == on_disk
 }
 
 // After quitting with no question, the file has the plan that was on the screen, and its
@@ -238,11 +198,11 @@ test "only a save changes the file, and neither it nor q loses anything without 
   actions: Actions,
 ) with scenarios {
   set_time_limit(120s)
-  scenarios.run(main, autostart: false, () => expect_model_to_match(first, actions))
+  on_a_machine(() => expect_model_to_match(first, actions))
 }
 
 test "an answer about replacing the file is only good for that save" with scenarios {
-  scenarios.run(main, autostart: false, () => expect_model_to_match(each(FirstFile.all), [
+  on_a_machine(() => expect_model_to_match(each(FirstFile.all), [
     :set_margin(16),
     :other_scribbles,
     :save(false),
@@ -255,7 +215,7 @@ test "an answer about replacing the file is only good for that save" with scenar
 }
 
 test "a save that's blocked leaves the plan unsaved, though it hasn't been edited" with scenarios {
-  scenarios.run(main, autostart: false, () => expect_model_to_match(each(:missing, :as_saved), [
+  on_a_machine(() => expect_model_to_match(each(:missing, :as_saved), [
     :blocked_save(each(Obstacle.all)),
     :set_margin(16),
     :undo,
@@ -263,20 +223,20 @@ test "a save that's blocked leaves the plan unsaved, though it hasn't been edite
 }
 
 test "quitting asks whatever has become of the file, and again once it's back" with scenarios {
-  scenarios.run(main, autostart: false, () => expect_model_to_match(each(:missing, :as_saved), [
+  on_a_machine(() => expect_model_to_match(each(:missing, :as_saved), [
     :quit(each(QuitKey.all), each(Obstacle.all)),
   ]))
 }
 
 test "quitting goes by what the file holds then, and not by what it held before" with scenarios {
-  scenarios.run(main, autostart: false, () => expect_model_to_match(each(FirstFile.all), [
+  on_a_machine(() => expect_model_to_match(each(FirstFile.all), [
     each(:other_removes, :other_scribbles),
     each(:other_removes, :other_saves(15), :other_saves(16)),
   ]))
 }
 
 test "y replaces a change that's made while its question is open" with scenarios {
-  scenarios.run(main, autostart: false, () => {
+  on_a_machine(() => {
     program = start()
     write_file("plan.json", "shopping list")
     press(program, "s", "Replace it?")
@@ -287,7 +247,7 @@ test "y replaces a change that's made while its question is open" with scenarios
 }
 
 test "a save on the way out asks too, and only quits once it's made" with scenarios {
-  scenarios.run(main, autostart: false, () => {
+  on_a_machine(() => {
     program = start()
     write_file("plan.json", "shopping list")
     press(program, "7m40\rqs", "Replace it?")
@@ -295,39 +255,31 @@ test "a save on the way out asks too, and only quits once it's made" with scenar
     expect read_file("plan.json") == "shopping list"
 
     press(program, "qs", "Replace it?")
-    program.type_text("y")
-    expect program.wait_for_exit(5s) == 0 and saved_margin() == 40
+    quit_with(program, "y")
+    expect saved_margin() == 40
   })
 }
 
 test "a save that fails says so, and keeps the program open" with scenarios {
-  scenarios.run(main, autostart: false, () => {
-    write_file("plan.json", sample_file)
-    program = start()
+  on_a_machine(() => {
+    program = start_with(sample_file)
     main_host().edit_disk(disk => disk.free_bytes = 0)
     press(program, "7m40\rqs", "Not saved")
     expect saved_plan() == sample.starting_plan
 
     main_host().edit_disk(disk => disk.free_bytes = 1 << 30)
-    program.type_text("qs")
-    expect program.wait_for_exit(5s) == 0 and saved_margin() == 40
+    quit_with(program, "qs")
+    expect saved_margin() == 40
   })
 }
 
 test "a file that isn't a plan is refused, and left alone" with scenarios {
-  scenarios.run(main, autostart: false, () => {
-    contents = each("", "shopping list", `{"plan": {}}`)
-    write_file("plan.json", contents)
-    refused = run_command("plan.json")
-    expect refused.exit_code == 1 and refused.stderr.contains("can't open that plan")
-    expect read_file("plan.json") == contents
-  })
+  on_a_machine(() => { expect_refusal(each("", "shopping list", `{"plan": {}}`)) })
 }
 
 test "thresholds that don't match their plan are pointed out" with scenarios {
-  scenarios.run(main, autostart: false, () => {
-    write_file("plan.json", sample_file_without_thresholds())
-    program = start()
+  on_a_machine(() => {
+    program = start_with(sample_file_without_thresholds())
     press(program, "", "don't match")
     press(program, "s", "Saved")
     expect read_file("plan.json") == sample_file
@@ -342,7 +294,7 @@ fn with_thresholds_edited(contents: Str, was: Str, now: Str) -> Text {
 }
 
 test "a wrong number in the thresholds gets a notice, and a save mends it" with scenarios {
-  scenarios.run(main, autostart: false, () => {
+  on_a_machine(() => {
     speaker = "\"speaker\": \{\n              \"count\": "
     (was, now) = each(
       (`"down_below_kbps": 1636`, `"down_below_kbps": -1`),
@@ -350,8 +302,7 @@ test "a wrong number in the thresholds gets a notice, and a save mends it" with 
       ("{speaker}1", "{speaker}-1"),
       ("{speaker}1", "{speaker}70000"),
     )
-    write_file("plan.json", with_thresholds_edited(sample_file, was, now))
-    program = start()
+    program = start_with(with_thresholds_edited(sample_file, was, now))
     press(program, "", "The file's thresholds don't match its plan.")
     press(program, "q", "Save your changes?")
     press(program, escape, "unsaved")
@@ -361,15 +312,14 @@ test "a wrong number in the thresholds gets a notice, and a save mends it" with 
 }
 
 test "an unknown level in an old file's thresholds only makes them out of date" with scenarios {
-  scenarios.run(main, autostart: false, () => {
+  on_a_machine(() => {
     contents = with_thresholds_edited(old_sample, `"detail": "high"`, `"detail": "720p"`)
-    write_file("plan.json", contents)
-    press(start(), "", "The thresholds are out of date too.")
+    press(start_with(contents), "", "The thresholds are out of date too.")
   })
 }
 
 test "thresholds of the wrong shape are refused, as is a wrong count in the plan" with scenarios {
-  scenarios.run(main, autostart: false, () => {
+  on_a_machine(() => {
     good = each(sample_file, old_sample)
     contents = each(
       with_thresholds_edited(good, `"down_below_kbps": 1636`, `"down_below_kbps": 1.5`),
@@ -377,37 +327,32 @@ test "thresholds of the wrong shape are refused, as is a wrong count in the plan
       with_thresholds_edited(good, `"rung": 0`, `"rung": 0, "note": ""`),
       good.replace(`"thumbnails": 12`, `"thumbnails": -1`),
     )
-    write_file("plan.json", contents)
-    refused = run_command("plan.json")
-    expect refused.exit_code == 1 and refused.stderr.contains("can't open that plan")
-    expect read_file("plan.json") == contents
+    expect_refusal(contents)
   })
 }
 
 test "out-of-date thresholds are unsaved until a save, whatever is undone" with scenarios {
-  scenarios.run(main, autostart: false, () => {
+  on_a_machine(() => {
     var by_hand = Saved(sample.starting_plan)
     by_hand.plan.costs.speaker.media[0][0] = 2500
-    write_file("plan.json", by_hand.to_json())
-    first = start()
+    first = start_with(by_hand.to_json())
     press(first, "", "don't match")
     press(first, down, "unsaved")
     press(first, "J", "1 Thumbnails to 7 fps")
     press(first, "u", "1 Thumbnails to 180p")
     press(first, "", "unsaved")
-    press(first, each("q", "\x03"), "Save your changes?")
-    first.type_text("s")
-    expect first.wait_for_exit(5s) == 0 and read_file("plan.json") == Saved(by_hand.plan).to_json()
+    press(first, each("q", ctrl_c), "Save your changes?")
+    quit_with(first, "s")
+    expect read_file("plan.json") == Saved(by_hand.plan).to_json()
 
     second = start()
     expect not screen(second).contains("don't match") and not screen(second).contains("unsaved")
-    second.type_text("q")
-    expect second.wait_for_exit(5s) == 0
+    quit_with(second, "q")
   })
 }
 
 test "a level that's added is saved by name, with its thresholds" with scenarios {
-  scenarios.run(main, autostart: false, () => {
+  on_a_machine(() => {
     program = start()
     press(program, "2{down.repeat(4)}a540p\r\r1000\r1{down.repeat(3)}a", "Add a step")
     press(program, "{down.repeat(7)}\r", "4 Speaker to 540p")
@@ -417,7 +362,7 @@ test "a level that's added is saved by name, with its thresholds" with scenarios
 }
 
 test "undoing a level's removal gets back to the plan that was saved" with scenarios {
-  scenarios.run(main, autostart: false, () => {
+  on_a_machine(() => {
     program = start()
     press(program, "s", "Saved")
     press(program, "2{down.repeat(5)}x", "1 step names it")
@@ -428,64 +373,59 @@ test "undoing a level's removal gets back to the plan that was saved" with scena
 }
 
 test "levels named low and high come back, and a step to an unknown one is refused" with scenarios {
-  scenarios.run(main, autostart: false, () => {
+  on_a_machine(() => {
     first = start()
     ladder = squeezed(screen(first)).lines()[2..20].join("\n")
     press(first, "2{down.repeat(4)}rlow\r{down}{down}rhigh\rs", "Saved")
-    first.type_text("q")
-    expect first.wait_for_exit(5s) == 0
+    quit_with(first, "q")
 
     second = start()
     expect screen(second).contains("q quit") and not screen(second).contains("unsaved")
     expect squeezed(screen(second)).lines()[2..20].join("\n")
       == ladder.replace("11 Speaker to 180p", "11 Speaker to high")
-    second.type_text("q")
-    expect second.wait_for_exit(5s) == 0
+    quit_with(second, "q")
 
     contents = read_file("plan.json") else panic("nothing was saved")
     (above, below) = contents.cut_text(`"detail": "high"`)
-    write_file("plan.json", above + `"detail": "480p"` + (below else panic("there's no such step")))
-    refused = run_command("plan.json")
-    expect refused.exit_code == 1 and refused.stderr.contains(`speaker: a step names "480p"`)
+    expect_refusal(
+      above + `"detail": "480p"` + (below else panic("there's no such step")),
+      `speaker: a step names "480p"`,
+    )
   })
 }
 
 test "an old file opens unsaved with a notice, and only a save rewrites it" with scenarios {
-  scenarios.run(main, autostart: false, () => {
-    write_file("plan.json", old_sample)
-    first = start()
+  on_a_machine(() => {
+    first = start_with(old_sample)
     press(first, "", "The next save writes the levels' names in place of high, medium and low.")
     expect screen(first).contains("unsaved") and not screen(first).contains("out of date")
     press(first, "7", "Speaker to 360p")
     expect screen(first).contains("unsaved")
     press(first, "q", "Save your changes?")
-    first.type_text("d")
-    expect first.wait_for_exit(5s) == 0 and read_file("plan.json") == old_sample
+    quit_with(first, "d")
+    expect read_file("plan.json") == old_sample
 
     second = start()
     press(second, "s", "Saved")
-    second.type_text("q")
-    expect second.wait_for_exit(5s) == 0
+    quit_with(second, "q")
     expect saved_speaker(rung: 8) == (506, 582, `{"count":1,"detail":"360p","rate":"15 fps"}`)
 
     third = start()
     expect not screen(third).contains("next save") and not screen(third).contains("unsaved")
-    third.type_text("q")
-    expect third.wait_for_exit(5s) == 0
+    quit_with(third, "q")
   })
 }
 
 test "an old file's notice also says if its thresholds were out of date" with scenarios {
-  scenarios.run(main, autostart: false, () => {
-    write_file("plan.json", old_sample.replace(`"high": 1500`, `"high": 1400`))
-    program = start()
+  on_a_machine(() => {
+    program = start_with(old_sample.replace(`"high": 1500`, `"high": 1400`))
     press(program, "", "The plan is unsaved until then. The thresholds are out of date too.")
     expect screen(program).contains("in place of high, medium and low")
   })
 }
 
 test "a new settling time is unsaved until it's undone, and moves no threshold" with scenarios {
-  scenarios.run(main, autostart: false, () => {
+  on_a_machine(() => {
     program = start()
     press(program, "s", "Saved")
     press(program, "7t10\r", "unsaved")
@@ -498,11 +438,10 @@ test "a new settling time is unsaved until it's undone, and moves no threshold" 
 }
 
 test "a settling time is saved and comes back, and a file with 256 is refused" with scenarios {
-  scenarios.run(main, autostart: false, () => {
+  on_a_machine(() => {
     first = start()
     press(first, "7t10\rs", "Saved")
-    first.type_text("q")
-    expect first.wait_for_exit(5s) == 0
+    quit_with(first, "q")
     contents = read_file("plan.json") else panic("nothing was saved")
     file = json.parse(contents)
     expect file.at("plan").at("caution").at("settle_seconds").int() == 10
@@ -511,52 +450,51 @@ test "a settling time is saved and comes back, and a file with 256 is refused" w
     second = start()
     expect screen(second).contains("q quit") and not screen(second).contains("unsaved")
     press(second, "7", "Settling: 10 s.")
-    second.type_text("q")
-    expect second.wait_for_exit(5s) == 0
+    quit_with(second, "q")
 
-    write_file("plan.json", contents.replace(`"settle_seconds": 10`, `"settle_seconds": 256`))
-    refused = run_command("plan.json")
-    expect refused.exit_code == 1 and refused.stderr.contains("plan.caution.settle_seconds")
+    expect_refusal(
+      contents.replace(`"settle_seconds": 10`, `"settle_seconds": 256`),
+      "plan.caution.settle_seconds",
+    )
   })
 }
 
 test "a file with no settling time has 0, and isn't unsaved for that" with scenarios {
-  scenarios.run(main, autostart: false, () => {
+  on_a_machine(() => {
     write_file("plan.json", sample_before_settling)
     expect saved_plan()?.caution.settle_seconds == 0
     program = start()
     expect screen(program).contains("q quit") and not screen(program).contains("unsaved")
-    program.type_text("q")
-    expect program.wait_for_exit(5s) == 0 and read_file("plan.json") == sample_before_settling
+    quit_with(program, "q")
+    expect read_file("plan.json") == sample_before_settling
   })
 }
 
 test "a plan is unsaved once something else is found to have replaced its file" with scenarios {
-  scenarios.run(main, autostart: false, () => {
+  on_a_machine(() => {
     program = start()
     press(program, "s", "Saved")
     write_file("plan.json", "shopping list")
     press(program, "s", "Replace it?")
     press(program, escape, "unsaved")
-    press(program, each("q", "\x03"), "Save your changes?")
-    program.type_text("d")
-    expect program.wait_for_exit(5s) == 0 and read_file("plan.json") == "shopping list"
+    press(program, each("q", ctrl_c), "Save your changes?")
+    quit_with(program, "d")
+    expect read_file("plan.json") == "shopping list"
   })
 }
 
 test "Ctrl-C asks too, while the question about replacing the file is open" with scenarios {
-  scenarios.run(main, autostart: false, () => {
+  on_a_machine(() => {
     program = start()
     write_file("plan.json", "shopping list")
     press(program, "s", "Replace it?")
-    press(program, "\x03", "Save your changes?")
+    press(program, ctrl_c, "Save your changes?")
   })
 }
 
 test "a save that fails doesn't clear what's known of the file" with scenarios {
-  scenarios.run(main, autostart: false, () => {
-    write_file("plan.json", sample_file_without_thresholds())
-    program = start()
+  on_a_machine(() => {
+    program = start_with(sample_file_without_thresholds())
     if each(false, true) {
       write_file("plan.json", "shopping list")
       press(program, "s", "Replace it?")
@@ -572,7 +510,7 @@ test "a save that fails doesn't clear what's known of the file" with scenarios {
 }
 
 test "a plan whose folder has gone is unsaved from a failed save until a good one" with scenarios {
-  scenarios.run(main, autostart: false, () => {
+  on_a_machine(() => {
     io.make_folders("w")
     program = start("w/plan.json")
     press(program, "7m40\rs", "Saved")
@@ -588,14 +526,13 @@ test "a plan whose folder has gone is unsaved from a failed save until a good on
     io.make_folders("w")
     press(program, "s", "Replace it?")
     press(program, "y", "Saved")
-    program.type_text("q")
-    expect program.wait_for_exit(5s) == 0
+    quit_with(program, "q")
     expect read_file("w/plan.json") == sample_file_with_margin(40)
   })
 }
 
 test "q asks if the file has gone, and a save from there asks before it makes one" with scenarios {
-  scenarios.run(main, autostart: false, () => {
+  on_a_machine(() => {
     program = start()
     press(program, "s", "Saved")
     io.remove("plan.json")
@@ -603,71 +540,63 @@ test "q asks if the file has gone, and a save from there asks before it makes on
     expect screen(program).contains("The file has gone.") and not io.exists("plan.json")
     press(program, escape, "unsaved")
     press(program, "qs", "Replace it?")
-    program.type_text("y")
-    expect program.wait_for_exit(5s) == 0 and saved_plan() == sample.starting_plan
+    quit_with(program, "y")
+    expect saved_plan() == sample.starting_plan
   })
 }
 
 test "q asks if the file has become a pipe, and leaves the pipe alone" with scenarios {
-  scenarios.run(main, autostart: false, () => {
+  on_a_machine(() => {
     program = start()
     press(program, "s", "Saved")
     with_obstacle(:pipe, () => {
       before = io.stat("plan.json")
       press(program, "q", "The file can't be read.")
-      program.type_text("d")
-      expect program.wait_for_exit(5s) == 0 and io.stat("plan.json") == before
+      quit_with(program, "d")
+      expect io.stat("plan.json") == before
     })
   })
 }
 
 test "Ctrl-C asks if another run has overwritten the save" with scenarios {
-  scenarios.run(main, autostart: false, () => {
+  on_a_machine(() => {
     write_file("plan.json", sample_file)
     (first, second) = (start(), start())
     press(first, "7m40\rs", "Saved")
     press(second, "7m50\rs", "Replace it?")
     press(second, "y", "Saved")
-    press(first, "\x03", "The file has been changed by something else.")
-    first.type_text("d")
-    expect first.wait_for_exit(5s) == 0 and saved_margin() == 50
-    second.type_text("q")
-    expect second.wait_for_exit(5s) == 0
+    press(first, ctrl_c, "The file has been changed by something else.")
+    quit_with(first, "d")
+    expect saved_margin() == 50
+    quit_with(second, "q")
   })
 }
 
 test "a new file's untouched sample quits at once, and writes nothing" with scenarios {
-  scenarios.run(main, autostart: false, () => {
+  on_a_machine(() => {
     program = start()
-    program.type_text("q")
-    expect program.wait_for_exit(5s) == 0 and read_file("plan.json") is none
+    quit_with(program, "q")
+    expect read_file("plan.json") is none
   })
 }
 
 test "it still does if there's no file because its folder has gone or become a file"
     with scenarios {
-  scenarios.run(main, autostart: false, () => {
+  on_a_machine(() => {
     io.make_folders("w")
     program = start("w/plan.json")
     io.remove("w")
     if each(false, true) { write_file("w", "shopping list") }
-    program.type_text("q")
-    expect program.wait_for_exit(5s) == 0
+    quit_with(program, "q")
   })
 }
 
 test "the terminal is put back however the program ends" with scenarios {
-  scenarios.run(main, autostart: false, () => {
+  on_a_machine(() => {
     program = start()
     match each("q", "Ctrl-C", "SIGTERM") {
-      "q" => {
-        program.type_text("q")
-        expect program.wait_for_exit(5s) == 0
-      }
-      "Ctrl-C" => {
-        program.type_text("\x03")
-        expect program.wait_for_exit(5s) == 130
-      }
+      "q" => { quit_with(program, "q") }
+      "Ctrl-C" => { quit_with(program, ctrl_c, exit_code: 130) }
       else => {
         program.signal(:term)
         expect program.wait_for_exit(10s) == 143
@@ -679,7 +608,7 @@ test "the terminal is put back however the program ends" with scenarios {
 }
 
 test "it says so if there's no terminal" with scenarios {
-  scenarios.run(main, autostart: false, () => {
+  on_a_machine(() => {
     refused = run_command("plan.json")
     expect refused.exit_code == 1 and refused.stderr.contains("can't use the terminal")
   })
