@@ -2,6 +2,7 @@
 // the real main on a simulated machine.
 import file_details
 import io
+import json
 import extra/tui
 import server/scenarios {
   HostProcess, becomes_true, read_file, run_command, start_command, write_file,
@@ -51,6 +52,18 @@ pub fn expect_refusal(contents: Str, reason: Str = "") {
 pub fn saved_plan() -> Plan? { Saved.from_json(try read_file("plan.json")).plan }
 
 pub fn saved_margin() -> u8? { saved_plan()?.caution.margin_percent }
+
+// What a calling app reads for one of One-to-one's rungs: its two thresholds, and its speaker.
+pub fn saved_speaker(rung: Int) -> (Int, Int, Text) {
+  file = json.parse(read_file("plan.json") else panic("nothing was saved"))
+  rungs = file.at("thresholds").item(0).at("rungs").items().list()
+  found = rungs.first_where(each => each.at("rung").as_int() == rung) else panic("no such rung")
+  (
+    found.at("down_below_kbps").int(),
+    found.at("up_at_kbps").int(),
+    found.at("receives").at("speaker").json(),
+  )
+}
 
 pub type Obstacle = folder | pipe | link_to_itself | no_permission
 
