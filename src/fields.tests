@@ -5,7 +5,7 @@ test "a number may have spaces around it, and commas between thousands" {
   expect parse_kbps("4294967295") == 4_294_967_295
 }
 
-test "anything else is refused" {
+test "text that isn't a whole number in range is refused" {
   typed = each("", "-1", "1.5", "1,5", ",", "12k", "1 2", "4294967296", "99999999999999999999")
   expect parse_kbps(typed) fails Refused { .. }
 }

@@ -109,6 +109,29 @@ pub fn listed(plan: Plan, stream: Stream, side: Side, level: Level) -> Level {
   Level(level % plan.costs.of(stream).names(side).size)
 }
 
+// Each stream is absent or present, free or paid for, and kept or dropped at any point.
+pub data Silences {
+  is_present: PerStream<Bool>,
+  is_free: PerStream<Bool>,
+  dropped: List<Stream>,
+  peak_kbps: u16,
+}
+
+pub fn Silences.plan(self) -> Plan {
+  var plan = sample.starting_plan
+  plan.steps = @dropped.map(stream => Step { stream, cut: :keep(0) })
+  plan.conditions.peak_kbps = @peak_kbps
+  for stream in Stream.all {
+    plan.meetings[0].counts.of(stream) = if @is_present.of(stream) { 1 } else { 0 }
+    if @is_free.of(stream) {
+      plan.costs.of(stream).media[0][0] = 0
+      plan.costs.of(stream).overhead[0] = 0
+    }
+  }
+
+  plan
+}
+
 // The sample with eight details and eight rates for every stream, each with its own name of ten
 // columns, such as "d3 speaker" or "r3 高清高1". No two costs are the same.
 pub fn plan_with_full_lists() -> Plan {

@@ -107,7 +107,7 @@ test "settling times of 0 and 1 leave the Lecture's bursts as they were" {
   expect replayed.story().contains("3:57 on 3, 3:58 on 0")
 }
 
-test "longer ones put the Lecture's climbs off" {
+test "settling times of 2 and 10 put the Lecture's climbs off" {
   two = sample_replay(lecture, :shared_line, settling_for(2))
   expect two.story().contains("0:49 on 3, 0:51 on 0")
   expect two.story().contains("3:57 on 3, 4:04 on 0")

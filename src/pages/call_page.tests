@@ -15,7 +15,7 @@ test "capacity above full quality is spare, and not wasted" {
   expect screen_after("5\r2000\r").contains("364 kbit/s is spare.")
 }
 
-test "it says so when no rung fits" {
+test "when no rung fits, the Call page says what the cheapest needs" {
   expect screen_after("5\r16\r").contains("rung 16")
   screen = screen_after("5\r15\r")
   expect screen.contains("no rung fits") and screen.contains("cheapest rung needs 16 kbit/s")
@@ -56,7 +56,7 @@ test "a title is in its tile exactly as long as it fits" {
   expect driver.press("2{down.repeat(4)}r1080p\r5").contains("\nSpeaker 1× 1080p 30 fps\n")
 }
 
-test "this page and the Speeds page show what's received of every stream, whatever it's named" (
+test "the Call and Speeds pages show what's received of every stream, whatever it's named" (
   drawn: DrawnPlan,
   choice: u8,
 ) {

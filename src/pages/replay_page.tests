@@ -1,4 +1,8 @@
+import ../calling_app_model { follow, receives_something }
+import ../connections { Conditions }
 import ../driver { Driver, down, end, right, screen_after }
+import ../fixtures { Silences }
+import ../plan { Caution }
 import ../sample
 import ../saved { Saved, SavedRung }
 
@@ -97,4 +101,49 @@ test "the counts and the chart follow the settling time" {
 
 fn marks(screen: Str, label: Str) -> Text {
   copy (screen.lines().first_where(line => line.starts_with(label)) else panic("no {label} line"))
+}
+
+fn count_changes(course: [Size?]) -> Int { course.chunks_by(rung => rung).size - 1 }
+
+// The proofs stop before the pages, which could pass them the wrong plan, meeting or caution.
+test "after edits, each meeting's Replay and Thresholds pages show what would be saved" {
+  meeting = each(0..sample.starting_plan.meetings.size)
+  var driver = Driver.new()
+  replay_screen = driver.press("{down.repeat(4)}x6m40\rw7\rt12\rp6000\rn{right.repeat(meeting)}")
+  thresholds_screen = driver.press("7")
+  plan = driver.app.plan
+  in_file = Saved(plan).thresholds[meeting].rungs
+
+  rows = in_file.map(entry => {
+    speeds = "{entry.down_below_kbps.with_commas()} {entry.up_at_kbps.with_commas()}"
+    "\n{entry.rung} {words.rung_name(plan, entry.rung)} {speeds}"
+  })
+
+  expect thresholds_screen.contains("Come back up at" + rows.join("") + "\n")
+
+  for connection in Connection.all {
+    speeds = connection.speeds(Conditions { peak_kbps: 6000, seed: 2 })
+    plain = speeds.map(speed => in_file.first_where(entry => entry.down_below_kbps <= speed)?.rung)
+    followed =
+      follow(in_file, Caution { margin_percent: 40, wait_seconds: 7, settle_seconds: 12 }, speeds)
+    held = List.filled_by(speeds.size, at => followed[at] != plain[at]).count(is_held => is_held)
+    dead_air = followed.count(rung => rung is none)  // Each of these rungs has a voice.
+    changes = "{count_changes(plain)} {count_changes(followed)}"
+    expect replay_screen.contains("{connection.title} {changes} {held} s {dead_air} s")
+  }
+}
+
+test "the Replay page counts the seconds in which an app that follows the file gets no stream" (
+  drawn: Silences,
+) {
+  plan = drawn.plan()
+  var driver = Driver.new(plan)
+  lines = driver.press("6").lines().map(line => copy line)
+  in_file = Saved(plan).thresholds[0].rungs
+  live = in_file.filter(receives_something)
+  for connection in Connection.all {
+    followed = follow(in_file, plan.caution, connection.speeds(plan.conditions))
+    silent = followed.count(rung => not live.any(entry => entry.rung == rung))
+    expect lines.any(line => line.starts_with(connection.title) and line.ends_with(" {silent} s"))
+  }
 }
