@@ -2,15 +2,10 @@
 """Opens a large random plan in the built program, $PROGRAM, visits each page, and saves. Then it
 checks the saved thresholds against a calculation of its own, at the speeds around each one. It does
 so with full lists of levels, and again with a file in the old form."""
-import fcntl
 import json
-import os
-import pty
 import random
-import select
-import struct
-import subprocess
-import termios
+
+import terminal
 
 STREAMS = ["voices", "speaker", "thumbnails", "screen"]
 OLD_LEVELS = ["high", "medium", "low"]
@@ -74,31 +69,17 @@ def ladder(plan, meeting):
         yield sum(map(cost, STREAMS)), call
 
 
-def press(keyboard, keys, expected):
-    os.write(keyboard, keys)
-    screen = b""
-    while expected not in screen:
-        assert select.select([keyboard], [], [], 30)[0], f"no {expected} after {keys}"
-        screen += os.read(keyboard, 65536)
-
-
 def visit_pages_and_save(path, notice):
-    keyboard, terminal = pty.openpty()
-    fcntl.ioctl(terminal, termios.TIOCSWINSZ, struct.pack("4H", 50, 200, 0, 0))
-    program = subprocess.Popen([os.environ["PROGRAM"], path], stdin=terminal, stdout=terminal)
-    try:
-        press(keyboard, b"", notice)
-        press(keyboard, b"2", b"overhead")
-        press(keyboard, b"3", b"rename")
-        press(keyboard, b"4", b"unused")
-        press(keyboard, b"5", b"faster")
-        press(keyboard, b"6", b"tunnels")
-        press(keyboard, b"7", b"soon")
-        press(keyboard, b"s", b"Saved")
-        press(keyboard, b"q", b"\x1b[?1049l")
-        assert program.wait(30) == 0
-    finally:
-        program.kill()
+    with terminal.start(path, columns=200, rows=50) as run:
+        run.press(b"", notice)
+        run.press(b"2", b"overhead")
+        run.press(b"3", b"rename")
+        run.press(b"4", b"unused")
+        run.press(b"5", b"faster")
+        run.press(b"6", b"tunnels")
+        run.press(b"7", b"soon")
+        run.press(b"s", b"Saved")
+        run.quit_with(b"q")
 
 
 def saved_from(plan, notice):

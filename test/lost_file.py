@@ -1,15 +1,11 @@
 #!/usr/bin/env python3
 """Saves a plan in the built program, $PROGRAM, and then takes its file away, in each way that a real
 disk allows. Quitting has to ask, with or without a failed save first, and mustn't hang or write."""
-import fcntl
 import os
-import pty
-import select
 import shutil
-import struct
-import subprocess
 import tempfile
-import termios
+
+import terminal
 
 PLAN = "w/plan.json"
 
@@ -40,14 +36,6 @@ CHANGES = {
 }
 
 
-def press(keyboard, keys, expected):
-    os.write(keyboard, keys)
-    screen = b""
-    while expected not in screen:
-        assert select.select([keyboard], [], [], 30)[0], f"no {expected} after {keys}"
-        screen += os.read(keyboard, 65536)
-
-
 def listing():
     paths = [f"{folder}/{name}" for folder, folders, files in os.walk(".") for name in folders + files]
     return {path: (stat.st_ino, stat.st_mode, stat.st_size) for path in paths for stat in [os.lstat(path)]}
@@ -58,19 +46,14 @@ def check(name, spoil, keys):
     with tempfile.TemporaryDirectory(dir=top) as folder:
         os.chdir(folder)
         os.mkdir("w")
-        keyboard, terminal = pty.openpty()
-        fcntl.ioctl(terminal, termios.TIOCSWINSZ, struct.pack("4H", 24, 80, 0, 0))
-        program = subprocess.Popen([os.environ["PROGRAM"], PLAN], stdin=terminal, stdout=terminal)
-        try:
-            press(keyboard, b"", b"sample")
-            press(keyboard, b"s", b"Saved")
+        with terminal.start(PLAN) as run:
+            run.press(b"", b"sample")
+            run.press(b"s", b"Saved")
             spoil()
             before = listing()
-            press(keyboard, keys, b"changes?")
-            press(keyboard, b"d", b"\x1b[?1049l")
-            assert program.wait(30) == 0 and listing() == before
-        finally:
-            program.kill()
+            run.press(keys, b"changes?")
+            run.quit_with(b"d")
+            assert listing() == before
 
 
 top = os.getcwd()
