@@ -1,4 +1,4 @@
-import ./fixtures { old_sample }
+import ./fixtures { old_sample, sample_file }
 import ./sample
 
 test "the sample's old file has the sample's names, plan and thresholds" {
@@ -16,4 +16,11 @@ test "an old file that's damaged is refused for what's wrong with it" {
     path: "plan.costs.speaker.media.high.high",
     ..,
   }
+}
+
+test "a null level in what's received is refused in an old file, and is left out in a new one" {
+  expect Saved.from_json(
+    old_sample.replace(`"detail": "high"`, `"detail": null`)
+  ) fails json.Error { path: "thresholds[0].rungs[0].receives.voices.detail", .. }
+  expect Saved.from_json(sample_file.replace(`"detail": "rich"`, `"detail": null`)).is_up_to_date()
 }

@@ -1,4 +1,5 @@
-import ./driver { Driver, left, screen_after }
+import ./connections { Connection }
+import ./driver { Driver, left, right, screen_after }
 import ./fixtures { DrawnPlan }
 import ./plan { Meeting, Meetings, Name, Plan }
 import ./sample
@@ -53,4 +54,14 @@ test "any two meetings can be told apart, on each page that's about one" (one: N
     (first, second) = (driver.press("{page}"), driver.press(left))
     expect first.replace("▸", "") != second.replace("▸", "")
   }
+}
+
+test "a meeting with no streams costs nothing, has one threshold and is all dead air" {
+  var driver = Driver.new()
+  ladder = driver.press("3\r0\r{right}\r0\r1")
+  expect driver.app.rungs().all(rung => rung.total == 0)
+  expect ladder.count("useless") == 1 and ladder.contains("5 Thumbnails to 15 fps useless = 0")
+  expect driver.press("7").contains("Come back up at\n0 Full quality 0 0\n\n")
+  replays = driver.press("6")
+  for connection in Connection.all { expect replays.contains("{connection.title} 0 0 0 s 300 s") }
 }

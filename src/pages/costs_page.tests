@@ -198,6 +198,19 @@ test "the mark stays on a cost when levels come and go" {
   expect screen_after("2atiny\r{end}u").contains("overhead ▸60 at 15 fps")
 }
 
+test "the mark only gives way to a smaller table while that's on the screen" {
+  edits = "2{down}xatiny\r{end}"
+  expect screen_after("{edits}1uu2").contains("overhead ▸60 at 15 fps")
+  expect screen_after("{edits}uu").contains("540p ▸600 at 15 fps")
+}
+
+test "the mark leaves a rate that the next stream lacks, even if keys are typed ahead" {
+  at_fourth_rate = "2{down.repeat(3)}{right}{right}Aslow\r"
+  expect screen_after("{at_fourth_rate}{down}{up}").contains("▸6 at 60 ms")
+  expect screen_after("{at_fourth_rate}{down}{left}").contains("▸1,000 at 15 fps")
+  expect screen_after("{at_fourth_rate}X{right}\tu2").contains("▸6 at 60 ms")
+}
+
 test "with full lists, the arrows reach every cost, with its stream, detail and rate in view" {
   var plan = plan_with_full_lists()
   if each(false, true) {

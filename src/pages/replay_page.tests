@@ -25,6 +25,19 @@ test "a connection that's too slow for any rung is dead air throughout, with no 
   expect screen_after("6p15\r").contains("Home Wi-Fi 0 0 0 s 300 s")
 }
 
+test "with a peak speed of 0, no rung ever fits" {
+  screen = screen_after("6p0\r")
+  for connection in Connection.all { expect screen.contains("{connection.title} 0 0 0 s 300 s") }
+  expect screen.contains("\n0:00 at 0 kbit/s: no rung fits\n")
+}
+
+test "the largest seed is followed by 0" {
+  var plan = sample.starting_plan
+  plan.conditions.seed = 4_294_967_295
+  var driver = Driver.new(plan)
+  expect driver.press("6n").contains("seed 0\n") and driver.press("u").contains("seed 4294967295\n")
+}
+
 test "a new seed can be undone" {
   expect screen_after("6n").contains("seed 2") and screen_after("6nu") == screen_after("6")
 }

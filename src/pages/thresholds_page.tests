@@ -1,9 +1,19 @@
-import ../driver { Driver, escape, screen_after }
+import ../driver { Driver, end, escape, left, right, screen_after }
 
 test "each rung that's ever reached has its two thresholds" {
   screen = screen_after("7")
   expect screen.contains("0 Full quality 1,636 1,882\n4 Speaker to 360p 736 847\n")
   expect screen.contains("16 Voices to muffled 16 16\n")
+}
+
+test "the selected row only gives way to a shorter table while that's on the screen" {
+  var driver = Driver.new()
+  _ = driver.press("7{left}{end}")
+  last_row = driver.app.threshold_row
+  _ = driver.press("1{right}{left}7")
+  expect driver.app.threshold_row == last_row
+  _ = driver.press("{right}{left}")
+  expect driver.app.threshold_row == 6 and last_row > 6
 }
 
 test "the margin and the wait can be changed" {

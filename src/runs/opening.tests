@@ -2,7 +2,7 @@
 import server/scenarios { read_file, write_file }
 import ../driver { down, escape }
 import ../fixtures {
-  old_sample, sample_before_settling, sample_file, sample_file_without_thresholds,
+  old_sample, sample_before_settling, sample_file, sample_file_without_thresholds, squeezed,
 }
 import ../main { on_a_machine }
 import ../sample
@@ -32,6 +32,17 @@ test "thresholds of the wrong shape are refused, as is a wrong count in the plan
       good.replace(`"thumbnails": 12`, `"thumbnails": -1`),
     )
     expect_refusal(contents)
+  })
+}
+
+test "the refusal of an unknown stream, or a rung of 0.0, says where it is" with scenarios {
+  on_a_machine(() => {
+    (was, now) =
+      each((`"voices": {`, `"chat": {"count": 1}, "voices": {`), (`"rung": 0`, `"rung": 0.0`))
+    expect_refusal(
+      with_thresholds_edited(each(sample_file, old_sample), was, now),
+      "thresholds[0].rungs[0]",
+    )
   })
 }
 
@@ -109,6 +120,17 @@ test "an old file's notice also says if its thresholds were out of date" with sc
     program = start_with(old_sample.replace(`"high": 1500`, `"high": 1400`))
     press(program, "", "The plan is unsaved until then. The thresholds are out of date too.")
     expect screen(program).contains("in place of high, medium and low")
+  })
+}
+
+test "an old file that's written by hand opens with its own steps, and both notices"
+    with scenarios {
+  on_a_machine(() => {
+    (plan, _) = old_sample.cut_text(",\n  \"thresholds\"")
+    program = start_with(plan.replace(`"keep": 4`, `"keep": 3`) + "}")
+    press(program, "", "The thresholds are out of date too.")
+    expect screen(program).contains("in place of high, medium and low")
+    expect squeezed(screen(program)).contains("7 Thumbnails at most 3 = 736 935 = 1,666 1,865")
   })
 }
 

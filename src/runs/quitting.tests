@@ -1,13 +1,12 @@
 // How a run ends: when q and Ctrl-C ask first, and what each answer does.
 import io
 import server/scenarios { read_file, write_file }
-import ../driver { escape }
-import ../fixtures { sample_file }
+import ../driver { down, escape }
+import ../fixtures { sample_file, sample_file_with_margin, squeezed }
 import ../main { on_a_machine }
 import ../sample
-import ../saved { Saved }
 import ./program {
-  ctrl_c, press, quit_with, saved_margin, saved_plan, screen, start, with_obstacle,
+  ctrl_c, press, quit_with, saved_margin, saved_plan, screen, start, start_with, with_obstacle,
 }
 
 test "a new file's untouched sample quits at once, and writes nothing" with scenarios {
@@ -36,6 +35,40 @@ test "quitting asks about unsaved changes" with scenarios {
     press(program, "7m40\r" + each("q", ctrl_c), "Save your changes?")
     quit_with(program, answer, exit_code)
     expect saved_margin() == margin
+  })
+}
+
+test "Ctrl-C quits at once if a change has been typed but not entered" with scenarios {
+  on_a_machine(() => {
+    program = start_with(sample_file)
+    press(program, "7m40", "Margin for stepping up")
+    quit_with(program, ctrl_c, exit_code: 130)
+    expect read_file("plan.json") == sample_file
+  })
+}
+
+test "Ctrl-C's question takes the place of an open one, whose answer is dropped" with scenarios {
+  on_a_machine(() => {
+    program = start_with(sample_file)
+    press(program, "7m40\rw9", "Wait before stepping up")
+    press(program, ctrl_c, "Save your changes?")
+    expect not screen(program).contains("Wait before stepping up")
+    press(program, escape, "q quit")
+    expect screen(program).contains("wait of 4 s")
+    quit_with(program, "{ctrl_c}s")
+    expect read_file("plan.json") == sample_file_with_margin(40)
+  })
+}
+
+test "q quits at once after a meeting's removal is undone, which moves no selection"
+    with scenarios {
+  on_a_machine(() => {
+    program = start_with(sample_file)
+    press(program, "3{down.repeat(3)}x", "unsaved")
+    expect squeezed(screen(program)).contains("Lecture ▸1")
+    press(program, "u", "All hands")
+    expect squeezed(screen(program)).contains("Lecture ▸1 1 0 1 3,496 kbit/s\nAll hands 3")
+    quit_with(program, "q")
   })
 }
 
@@ -73,6 +106,19 @@ test "q asks if the file has gone, and a save from there asks before it makes on
     press(program, "qs", "Replace it?")
     quit_with(program, "y")
     expect saved_plan() == sample.starting_plan
+  })
+}
+
+test "q asks again, with no reason, once a changed file has been put back" with scenarios {
+  on_a_machine(() => {
+    program = start_with(sample_file)
+    write_file("plan.json", "{sample_file}\n")
+    press(program, "q", "The file has been changed by something else.")
+    press(program, escape, "unsaved")
+    write_file("plan.json", sample_file)
+    press(program, "q", "Save your changes?")
+    expect not screen(program).contains("The file")
+    quit_with(program, "s")
   })
 }
 
