@@ -1,4 +1,6 @@
 // The state of the interface, and what the engineer can do to it. There are no ports here.
+part unsaved
+
 import ./connections
 import ./costs { Total, max_total }
 import ./fields { Field, parse_number }
@@ -18,18 +20,6 @@ pub table Page | title: Str {
   thresholds   | "Thresholds"
 }
 
-// `overwrites` replaces the file even if something else has changed it.
-pub data SaveRequest { overwrites: Bool = false, then_quits: Bool = false }
-
-pub type Ending = quit | interrupted
-
-// Why a plan that counted as saved turned out not to be.
-pub table FileTrouble | message: Str {
-  gone                | "The file has gone."
-  unreadable          | "The file can't be read."
-  changed             | "The file has been changed by something else."
-}
-
 pub type Dialog =
   | new_step(selected: Size)
   | entry(Field)
@@ -40,9 +30,6 @@ pub type Dialog =
 
 pub data App {
   plan: Plan,
-  // The plan as it was opened, or last saved. It's none while a save is needed, whatever the plan
-  // is.
-  kept_plan: Plan?,
   // The plan as it was before each change, oldest first.
   history: List<Frozen<Plan>> = [],
   page: Page = :ladder,
@@ -62,49 +49,15 @@ pub data App {
   typed: Text = "",
   // A message that's shown until the next key.
   notice: Text = "",
-  // These three are for main, which has the file and the terminal.
+  // Only unsaved.stet sets these four. Main carries out the requests, and stops at an ending.
+  save_state: SaveState,
   save_request: SaveRequest? = none,
   quit_request: Ending? = none,
   ending: Ending? = none,
 }
 
-pub fn App.new(plan: Plan, notice: Str = "") -> App { App { plan, kept_plan: plan, notice } }
-
-pub fn App.has_unsaved_changes(self) -> Bool { @kept_plan != @plan }
-
-pub proof fn no_plan_is_saved_without_a_kept_one(app: App, plan: Plan) {
-  claim if app.kept_plan is none { App { ..app, plan }.has_unsaved_changes() }
-}
-
-pub fn App.ask_to_quit(edit self, ending: Ending) { @quit_request = ending }
-
-// Asks "Save your changes?". Trouble with the file leaves the plan unsaved, however that's closed.
-pub fn App.hold_up_quit(edit self, trouble: FileTrouble?) {
-  if trouble is not none { @kept_plan = none }
-  @dialog = :unsaved(trouble)
-}
-
-pub fn App.ask_to_save(edit self, request: SaveRequest) {
-  @dialog = none
-  @save_request = request
-}
-
-// Something else has changed the file, so the plan is unsaved however the question is closed.
-pub fn App.ask_to_overwrite(edit self, request: SaveRequest) {
-  @kept_plan = none
-  @dialog = :overwrite(SaveRequest { ..request, overwrites: true })
-}
-
-// A failure leaves no telling what the file holds, so the plan is unsaved even if it's unchanged.
-pub fn App.fail_save(edit self, reason: Str) {
-  @kept_plan = none
-  @notice.add("Not saved: {reason}")
-}
-
-pub fn App.finish_save(edit self, request: SaveRequest) {
-  @kept_plan = @plan
-  @notice = "Saved the plan, and the thresholds for each meeting."
-  if request.then_quits { @ending = :quit }
+pub fn App.new(plan: Plan, notice: Str = "") -> App {
+  App { plan, save_state: :kept(plan), notice }
 }
 
 pub fn App.current_meeting(self) -> read Meeting { @plan.meetings[@meeting] }

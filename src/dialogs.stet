@@ -111,8 +111,11 @@ fn remove_level(edit app: App, place: Place) {
 fn unsaved(edit app: App, trouble: FileTrouble?) {
   ui.dialog("unsaved", "Save your changes?", () => {
     if trouble is some(found) { ui.text(found.message) }
-    if ui.is_pressed(:char('s'), help: "save") { app.ask_to_save(SaveRequest { then_quits: true }) }
-    if ui.is_pressed(:char('d'), help: "discard") { app.ending = :quit }
+    if ui.is_pressed(:char('s'), help: "save") {
+      app.request_save(SaveRequest { then_quits: true })
+    }
+
+    if ui.is_pressed(:char('d'), help: "discard") { app.discard_and_quit() }
     cancel_key(edit app)
   })
 }
@@ -120,7 +123,7 @@ fn unsaved(edit app: App, trouble: FileTrouble?) {
 fn overwrite(edit app: App, request: SaveRequest) {
   ui.dialog("overwrite", "Replace it?", () => {
     ui.text("Something else has changed the file, and saving would lose that change.")
-    if ui.is_pressed(:char('y'), help: "replace") { app.ask_to_save(request) }
+    if ui.is_pressed(:char('y'), help: "replace") { app.request_save(request) }
     cancel_key(edit app)
   })
 }

@@ -1,4 +1,5 @@
 // Opens the engineer's file, and carries out the interface's requests to save and to quit.
+// What follows from each outcome is in unsaved.stet.
 import file_changes { Snapshot }
 import file_details
 import io
@@ -33,20 +34,7 @@ fn app_for(bytes: [u8]) -> App {
     fails
   }
 
-  found = Saved.from_json(bytes)
-  notice = reason_to_save(found) else return App(found.plan)
-  App { plan: found.plan, kept_plan: none, notice }
-}
-
-fn reason_to_save(found: Saved) -> Text? {
-  if found.is_old {
-    also = if found.is_up_to_date() { "" } else { " The thresholds are out of date too." }
-    return "The next save writes the levels' names in place of high, medium and low.\n"
-      + "The plan is unsaved until then.{also}"
-  }
-
-  if found.is_up_to_date() { return none }
-  "The file's thresholds don't match its plan. Press s to bring them up to date."
+  App.from_file(Saved.from_json(bytes))
 }
 
 pub fn PlanFile.save(edit self, edit app: App, request: SaveRequest) {
@@ -62,9 +50,9 @@ pub fn PlanFile.save(edit self, edit app: App, request: SaveRequest) {
   // can't reach one.
   claim before App.finish_save(_, _) { PlanFile.write returned _ }
   claim if PlanFile.write returned _ {
-    app.kept_plan == app.plan and @last_seen.bytes == Saved(app.plan).to_json().bytes
+    app.save_state == :kept(app.plan) and @last_seen.bytes == Saved(app.plan).to_json().bytes
   } else {
-    app.kept_plan is none
+    app.save_state is :save_owed
       and app.ending == old app.ending
       and @last_seen.bytes == old @last_seen.bytes
   }
@@ -79,7 +67,6 @@ pub fn PlanFile.save(edit self, edit app: App, request: SaveRequest) {
   app.finish_save(request)
 }
 
-// Quits if that would lose nothing, and otherwise asks.
 pub fn PlanFile.quit(self, edit app: App, ending: Ending) {
   spec was_saved = not (old app).has_unsaved_changes()
   claim app.plan == old app.plan
@@ -90,16 +77,16 @@ pub fn PlanFile.quit(self, edit app: App, ending: Ending) {
     app.ending == old app.ending and app.dialog is some(:unsaved(_)) and app.has_unsaved_changes()
   }
 
-  if app.has_unsaved_changes() { return app.hold_up_quit(none) }
+  app.quit_or_ask(ending, () => @trouble())
+}
+
+// Returns none if the file is as it was last seen.
+fn PlanFile.trouble(self) -> FileTrouble? {
   found = @read() catch e {
-    return app.hold_up_quit(if e.reason is :too_large | :changed { :changed } else { :unreadable })
+    return if e.reason is :too_large | :changed { :changed } else { :unreadable }
   }
 
-  if found != @last_seen.bytes {
-    return app.hold_up_quit(if found is none { :gone } else { :changed })
-  }
-
-  app.ending = ending
+  if found == @last_seen.bytes { none } else if found is none { :gone } else { :changed }
 }
 
 // Returns none if there's no file. Unlike a snapshot, it doesn't wait on a pipe. A file that has

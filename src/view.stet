@@ -34,8 +34,8 @@ pub fn show(edit app: App) {
   }
 
   if ui.is_pressed(:char('u')) { app.undo() }
-  if ui.is_pressed(:char('s')) { app.ask_to_save(SaveRequest {}) }
-  if ui.is_pressed(:char('q')) { app.ask_to_quit(:quit) }
+  if ui.is_pressed(:char('s')) { app.request_save(SaveRequest {}) }
+  if ui.is_pressed(:char('q')) { app.request_quit(:quit) }
   dialogs.show(edit app)
 }
 
@@ -45,7 +45,7 @@ fn intercept(edit app: App, event: Event) -> Bool {
   match event {
     :key(:tab, mods) if app.dialog is none => app.turn_page(if mods.has_shift { -1 } else { 1 })
     // A second Ctrl-C goes on to the library, which quits.
-    :key(:char('c'), :ctrl) if app.dialog is not some(:unsaved(_)) => app.ask_to_quit(:interrupted)
+    :key(:char('c'), :ctrl) if app.dialog is not some(:unsaved(_)) => app.request_quit(:interrupted)
     else => return false
   }
 
