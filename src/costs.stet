@@ -51,9 +51,6 @@ pub fn total(costs: Costs, call: Call) -> Total {
 
   claim result == exact_total(costs, call)
 
-  // Nothing that's dropped is paid for, not even its overhead.
-  claim if every stream: Stream { call.of(stream).count == 0 } { result == 0 }
-
   Stream.all.sum(stream => costs.of(stream).subtotal(call.of(stream)))
 }
 

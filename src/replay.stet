@@ -48,10 +48,10 @@ pub fn Replay.tally(self) -> Tally {
   tally_of(@rungs, @cautious, @plain)
 }
 
-pub fn Replay.plain_tally(self) -> Tally {
-  claim result.changes == changes_in(@plain)
+pub fn Replay.plain_changes(self) -> Int {
+  claim result == changes_in(@plain)
 
-  tally_of(@rungs, @plain, @plain)
+  count_changes(@plain)
 }
 
 // The ladder alone, which follows every twitch of the connection.
@@ -59,39 +59,60 @@ fn plain_course(rungs: [Rung], speeds: [Int]) -> Course {
   speeds.map(speed => first_fit(rungs, speed))
 }
 
-// A call begins on the first rung that fits, and then follows the thresholds. After a change it
-// settles, and keeps its rung for as long as that fits, unless it receives nothing there.
+// A call begins on the first rung that fits, and then follows the thresholds, except while it
+// settles.
 fn cautious_course(rungs: [Rung], caution: Caution, speeds: [Int]) -> Course {
-  claim result.size == speeds.size
-  claim every second, speed in speeds { is_livable(result[second], rungs, speed) }
   claim is_cautious_course(result, rungs, caution, speeds)
 
+  // Today's rules imply this. It's the harm that no change to them may do, so it stands apart.
+  claim every second, speed in speeds { is_livable(result[second], rungs, speed) }
+
   thresholds = thresholds_for(rungs, caution.margin_percent)
-  var course = Course(), position: Size? = 0, settled_at = 0
+  var course = Course(), call = LiveCall {}
   for second, speed in speeds {
-    invariant position is not some(at) or at < thresholds.size or second == 0
-    invariant thresholds.is_empty() or rung_at(thresholds, position) == rung_before(course, second)
-    invariant is_end_of_settling(settled_at, course, second, caution.settle_seconds)
+    invariant call.position is not some(at) or at < thresholds.size or second == 0
+    invariant thresholds.is_empty()
+      or rung_at(thresholds, call.position) == rung_before(course, second)
+    invariant is_end_of_settling(call.settled_at, course, second, caution.settle_seconds)
     invariant every done in 0..second { is_right_second(course, rungs, caution, speeds, done) }
 
-    stays = second < settled_at
-      and position is some(at)
-      and thresholds[at].down_below <= speed
-      and not is_dead_air(rungs, thresholds[at].rung)
-    if not stays {
+    if not call.stays_to_settle(rungs, thresholds, second, speed) {
       steady = steady_speed(speeds, second, caution.wait_seconds)
-      next = next_position(thresholds, position, speed, steady)
+      next = next_position(thresholds, call.position, speed, steady)
       proof thresholds_give_the_right_move(
-        thresholds, rungs, caution.margin_percent, speed, steady, position, next,
+        thresholds, rungs, caution.margin_percent, speed, steady, call.position, next,
       )
-      if second > 0 and next != position { settled_at = second + caution.settle_seconds }
-      position = next
+      call.move_to(next, second, caution.settle_seconds)
     }
 
-    course.push(position.map(at => thresholds[at].rung))
+    course.push(call.position.map(at => thresholds[at].rung))
   }
 
   course
+}
+
+// A call's place in its thresholds, or none while it's cut off, and the first second in which it's
+// no longer settling.
+data LiveCall { position: Size? = 0, settled_at: Int = 0 }
+
+// A call that's settling keeps its rung for as long as that fits, unless it receives nothing there.
+fn LiveCall.stays_to_settle(
+  self,
+  rungs: [Rung],
+  thresholds: [Threshold],
+  second: Size,
+  speed: Int,
+) -> Bool {
+  second < @settled_at
+    and @position is some(at)
+    and thresholds[at].down_below <= speed
+    and not is_dead_air(rungs, thresholds[at].rung)
+}
+
+// Each change starts the settling time again. Starting the call isn't a change.
+fn LiveCall.move_to(edit self, next: Size?, second: Size, settle_seconds: u8) {
+  if second > 0 and next != @position { @settled_at = second + settle_seconds }
+  @position = next
 }
 
 // The slowest that the connection has been in this second, and in the `wait_seconds` before it.
@@ -107,19 +128,32 @@ pub fn steady_speed(speeds: [Int], second: Size, wait_seconds: u8) -> Int {
   steady
 }
 
-// A jump of several rungs is one change. So is being cut off, and so is coming back. A second is
-// held down if the plain ladder would have been on a higher rung.
-fn tally_of(rungs: [Rung], course: [Size?], plain: [Size?]) -> Tally {
-  require course.size == plain.size
+// A second is held down if the plain ladder would have been on a higher rung.
+fn tally_of(rungs: [Rung], cautious: [Size?], plain: [Size?]) -> Tally {
+  require cautious.size == plain.size
 
-  var counted = Tally { changes: 0, seconds_held_down: 0, seconds_of_dead_air: 0 }
-  for second, rung in course {
-    if second > 0 and rung != course[second - 1] { counted.changes += 1 }
+  var counted = Tally {
+    changes: count_changes(cautious),
+    seconds_held_down: 0,
+    seconds_of_dead_air: 0,
+  }
+
+  for second, rung in cautious {
     if rung != plain[second] { counted.seconds_held_down += 1 }
     if is_dead_air(rungs, rung) { counted.seconds_of_dead_air += 1 }
   }
 
   counted
+}
+
+// A jump of several rungs is one change. So is being cut off, and so is coming back.
+fn count_changes(course: [Size?]) -> Int {
+  var changes = 0
+  for second in 1..course.size {
+    if course[second] != course[second - 1] { changes += 1 }
+  }
+
+  changes
 }
 
 // A total of 0 doesn't mean silence, since a stream can cost nothing.

@@ -85,7 +85,7 @@ fn settling_for(settle_seconds: u8) -> Caution {
 // The Replay page's four counts.
 fn Replay.counts(self) -> (Int, Int, Int, Int) {
   counted = @tally()
-  (@plain_tally().changes, counted.changes, counted.seconds_held_down, counted.seconds_of_dead_air)
+  (@plain_changes(), counted.changes, counted.seconds_held_down, counted.seconds_of_dead_air)
 }
 
 // The start and each change, as in "0:00 on 0, 0:36 on 4".

@@ -73,7 +73,7 @@ fn row(connection: Connection, replayed: Replay) -> List<Run> {
   counted = replayed.tally()
   [
     Run { text: connection.title },
-    Run { text: "{replayed.plain_tally().changes}" },
+    Run { text: "{replayed.plain_changes()}" },
     Run { text: "{counted.changes}", style: Style { bold: true } },
     Run { text: "{counted.seconds_held_down} s" },
     Run { text: "{counted.seconds_of_dead_air} s" },

@@ -14,11 +14,9 @@ test "the sample's thresholds make fewer changes than its plain ladder on a crow
     driver.app.plan.caution,
     Connection.cafe.speeds(sample.starting_plan.conditions),
   )
-  (plain, counted) = (replayed.plain_tally(), replayed.tally())
-  expect counted.changes < plain.changes
-  expect screen.contains(
-    "Crowded café {plain.changes} {counted.changes} {counted.seconds_held_down} s"
-  )
+  (plain, counted) = (replayed.plain_changes(), replayed.tally())
+  expect counted.changes < plain
+  expect screen.contains("Crowded café {plain} {counted.changes} {counted.seconds_held_down} s")
 }
 
 test "a connection that's too slow for any rung is dead air throughout, with no changes" {
