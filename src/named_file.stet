@@ -5,11 +5,12 @@ part named_file_proofs
 import json { Json }
 import system
 import ./connections { Conditions }
-import ./costs { Costs, Kbps, StreamCosts, Total }
+import ./costs { Costs, Kbps, StreamCosts }
 import ./levels { Level, LevelName, LevelNames, Side, flaw_in_name, is_same_name, max_levels }
 import ./plan { Caution, Meetings, Plan }
 import ./quality { Call, Count, Cut, Feed, PerStream, Step, Stream }
-import ./saved { MeetingThresholds, Saved, SavedRung, WrongThreshold }
+import ./saved { MeetingThresholds, Saved, SavedRung }
+import ./written_thresholds { FoundFeed, WrittenRung, WrittenThresholds, read_thresholds }
 
 // A file that's written by hand can leave the thresholds out.
 pub data NamedFile { plan: NamedPlan, thresholds: List<NamedThresholds> = [] }
@@ -34,15 +35,8 @@ pub data NamedCosts {
   overhead: Map<Text, Kbps>,
 }
 
-pub data NamedThresholds { meeting: Text, rungs: List<NamedRung> }
-
-// Any whole number and any name can be read here, so that a wrong one can't get the plan refused.
-pub data NamedRung {
-  rung: Int,
-  down_below_kbps: Int,
-  up_at_kbps: Int,
-  receives: PerStream<NamedFeed>,
-}
+pub type NamedThresholds = WrittenThresholds<NamedFeed>
+pub type NamedRung = WrittenRung<NamedFeed>
 
 // A level that's left out is the first in its list.
 pub data NamedFeed { count: Int, detail: Text? = none, rate: Text? = none }
@@ -54,7 +48,7 @@ pub fn NamedFile.new(saved: Saved) -> NamedFile {
 
   NamedFile {
     plan: NamedPlan(saved.plan),
-    thresholds: saved.thresholds.map(entry => NamedThresholds(saved.plan.costs, entry)),
+    thresholds: saved.thresholds.map(entry => named_thresholds(saved.plan.costs, entry)),
   }
 }
 
@@ -108,14 +102,17 @@ fn by_name<T: Copy>(names: [Text], items: [T]) -> Map<Text, T> {
   named
 }
 
-fn NamedThresholds.new(costs: Costs, entry: MeetingThresholds) -> NamedThresholds {
-  claim result.stands_for(costs, entry)
+fn named_thresholds(costs: Costs, entry: MeetingThresholds) -> NamedThresholds {
+  claim stands_for_entry(result, costs, entry)
 
-  NamedThresholds { meeting: entry.meeting, rungs: entry.rungs.map(rung => NamedRung(costs, rung)) }
+  NamedThresholds {
+    meeting: entry.meeting,
+    rungs: entry.rungs.map(rung => named_rung(costs, rung)),
+  }
 }
 
-fn NamedRung.new(costs: Costs, saved: SavedRung) -> NamedRung {
-  claim result.stands_for(costs, saved)
+fn named_rung(costs: Costs, saved: SavedRung) -> NamedRung {
+  claim stands_for_rung(result, costs, saved)
 
   NamedRung {
     rung: saved.rung,
@@ -138,14 +135,12 @@ Flaw is Shown {
   fn text(self) -> LogLine { system.unquoted_line("{@stream.name}: {@problem}") }
 }
 
-// Thresholds with a number out of range, or a level that the plan lacks, are only out of date, so
-// they're left out.
 pub fn NamedFile.to_saved(self) -> Saved {
   claim succeeds == @plan.is_sound()
   claim if succeeds { @is_read_as(result) }
 
   plan = @plan.to_plan()
-  thresholds = @thresholds.map(entry => entry.to_thresholds(plan.costs)) catch _ { [] }
+  thresholds = read_thresholds(@thresholds, (stream, feed) => feed.look_up(plan.costs.of(stream)))
   Saved { plan, thresholds }
 }
 
@@ -167,21 +162,23 @@ fn NamedStep.to_step(self, costs: Costs) -> Step {
   claim if succeeds { @stands_for(costs, result) }
 
   cut: Cut = match @cut {
-    :detail(name) => :detail(level_named(costs, @stream, :detail, name))
-    :rate(name) => :rate(level_named(costs, @stream, :rate, name))
+    :detail(name) => :detail(level_of_step(costs, @stream, :detail, name))
+    :rate(name) => :rate(level_of_step(costs, @stream, :rate, name))
     :keep(most) => :keep(most)
   }
 
   Step { stream: @stream, cut }
 }
 
-fn level_named(costs: Costs, stream: Stream, side: Side, name: Str) -> Level {
-  at = costs.of(stream).names(side).find_where(listed => listed[..] == name) else fail Flaw {
+fn level_of_step(costs: Costs, stream: Stream, side: Side, name: Str) -> Level {
+  find_level(costs.of(stream).names(side), name) else fail Flaw {
     stream,
     problem: "a step names \"{name}\", which isn't one of its {side.name}s",
   }
+}
 
-  Level(at)
+fn find_level(names: LevelNames, name: Str) -> Level? {
+  Level(try names.find_where(listed => listed[..] == name))
 }
 
 fn NamedCosts.to_costs(self, stream: Stream) -> StreamCosts {
@@ -258,27 +255,16 @@ fn in_order<T: Copy>(stream: Stream, names: [Text], named: Map<Text, T>, subject
   })
 }
 
-fn NamedThresholds.to_thresholds(self, costs: Costs) -> MeetingThresholds {
-  claim every meant: MeetingThresholds {
-    if @stands_for(costs, meant) { succeeds and result == meant }
+fn NamedFeed.look_up(self, costs: StreamCosts) -> FoundFeed {
+  claim every meant: Feed {
+    if @stands_for(costs, meant) {
+      result == FoundFeed { count: meant.count, detail: meant.detail, rate: meant.rate }
+    }
   }
 
-  MeetingThresholds { meeting: @meeting, rungs: @rungs.map(rung => rung.to_rung(costs)) }
-}
-
-fn NamedRung.to_rung(self, costs: Costs) -> SavedRung {
-  claim every meant: SavedRung {
-    if @stands_for(costs, meant) { succeeds and result == meant }
-  }
-
-  SavedRung {
-    rung: Size.of(@rung) else fail WrongThreshold {},
-    down_below_kbps: Total.of(@down_below_kbps) else fail WrongThreshold {},
-    up_at_kbps: @up_at_kbps,
-    receives: @receives.map((stream, feed) => Feed {
-      count: Count.of(feed.count) else fail WrongThreshold {},
-      detail: if feed.detail is some(name) { level_named(costs, stream, :detail, name) } else { 0 },
-      rate: if feed.rate is some(name) { level_named(costs, stream, :rate, name) } else { 0 },
-    }),
+  FoundFeed {
+    count: @count,
+    detail: if @detail is some(name) { find_level(costs.details, name) } else { 0 },
+    rate: if @rate is some(name) { find_level(costs.rates, name) } else { 0 },
   }
 }

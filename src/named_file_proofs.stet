@@ -15,7 +15,7 @@ pub spec fn NamedFile.is_read_as(self, saved: Saved) -> Bool {
 
 spec fn NamedFile.has_thresholds(self, costs: Costs, meant: [MeetingThresholds]) -> Bool {
   @thresholds.size == meant.size
-    and every at, entry in @thresholds { entry.stands_for(costs, meant[at]) }
+    and every at, entry in @thresholds { stands_for_entry(entry, costs, meant[at]) }
 }
 
 pub spec fn NamedPlan.stands_for(self, plan: Plan) -> Bool {
@@ -47,20 +47,20 @@ spec fn NamedCosts.stands_for(self, costs: StreamCosts) -> Bool {
     and has_row(@overhead, @rates, costs.overhead)
 }
 
-spec fn NamedThresholds.stands_for(self, costs: Costs, entry: MeetingThresholds) -> Bool {
-  @meeting == entry.meeting
-    and @rungs.size == entry.rungs.size
-    and every at, rung in @rungs { rung.stands_for(costs, entry.rungs[at]) }
+spec fn stands_for_entry(named: NamedThresholds, costs: Costs, entry: MeetingThresholds) -> Bool {
+  named.meeting == entry.meeting
+    and named.rungs.size == entry.rungs.size
+    and every at, rung in named.rungs { stands_for_rung(rung, costs, entry.rungs[at]) }
 }
 
-spec fn NamedRung.stands_for(self, costs: Costs, saved: SavedRung) -> Bool {
-  @rung == saved.rung
-    and @down_below_kbps == saved.down_below_kbps
-    and @up_at_kbps == saved.up_at_kbps
-    and @receives.voices.stands_for(costs.voices, saved.receives.voices)
-    and @receives.speaker.stands_for(costs.speaker, saved.receives.speaker)
-    and @receives.thumbnails.stands_for(costs.thumbnails, saved.receives.thumbnails)
-    and @receives.screen.stands_for(costs.screen, saved.receives.screen)
+spec fn stands_for_rung(named: NamedRung, costs: Costs, saved: SavedRung) -> Bool {
+  named.rung == saved.rung
+    and named.down_below_kbps == saved.down_below_kbps
+    and named.up_at_kbps == saved.up_at_kbps
+    and named.receives.voices.stands_for(costs.voices, saved.receives.voices)
+    and named.receives.speaker.stands_for(costs.speaker, saved.receives.speaker)
+    and named.receives.thumbnails.stands_for(costs.thumbnails, saved.receives.thumbnails)
+    and named.receives.screen.stands_for(costs.screen, saved.receives.screen)
 }
 
 spec fn NamedFeed.stands_for(self, costs: StreamCosts, feed: Feed) -> Bool {

@@ -1,13 +1,14 @@
 // The form that files had when every level was high, medium or low. It's only read.
 import json { Json }
 import ./connections { Conditions }
-import ./costs { Kbps, StreamCosts, Total }
+import ./costs { Kbps, StreamCosts }
 import ./levels { Level, LevelName }
 import ./plan { Caution, Meetings, Plan }
-import ./quality { Count, Feed, PerStream, Step, Stream }
-import ./saved { MeetingThresholds, Saved, SavedRung, WrongThreshold }
+import ./quality { Count, PerStream, Step, Stream }
+import ./saved { Saved }
+import ./written_thresholds { FoundFeed, WrittenThresholds, read_thresholds }
 
-pub data OldFile { plan: OldPlan, thresholds: List<OldThresholds> = [] }
+pub data OldFile { plan: OldPlan, thresholds: List<WrittenThresholds<OldFeed>> = [] }
 pub OldFile is Json { is_saved = true }
 
 pub data OldPlan {
@@ -23,23 +24,24 @@ pub data PerLevel<T> { high: T, medium: T, low: T }
 pub type OldCut = detail(OldLevel) | rate(OldLevel) | keep(Count)
 pub data OldStep { stream: Stream, cut: OldCut }
 pub data OldCosts { media: PerLevel<PerLevel<Kbps>>, overhead: PerLevel<Kbps> }
-pub data OldThresholds { meeting: Text, rungs: List<OldRung> }
 
-// Any whole number and any name can be read here, so that a wrong one can't get the plan refused.
-pub data OldRung { rung: Int, down_below_kbps: Int, up_at_kbps: Int, receives: PerStream<OldFeed> }
-
-pub data OldFeed { count: Int, detail: ReceivedLevel = :high, rate: ReceivedLevel = :high }
-
-pub table ReceivedLevel | level: Level? {
-  high                  | 0
-  medium                | 1
-  low                   | 2
-  unknown               | none
+pub data OldFeed {
+  count: Int,
+  detail: ReceivedLevel = :known(:high),
+  rate: ReceivedLevel = :known(:high),
 }
 
+// Unlike a step's level, this can have any name, so that a wrong one can't get the plan refused.
+pub type ReceivedLevel = known(OldLevel) | unknown
+
 pub ReceivedLevel is Shown, FromText {
-  fn text(self) -> Text { @name }
-  fn read(text: Str) -> ReceivedLevel? { ReceivedLevel.from_name(text) else :unknown }
+  fn text(self) -> Text {
+    if self is :known(level) { level.name } else { "unknown" }
+  }
+
+  fn read(text: Str) -> ReceivedLevel? {
+    if OldLevel.from_name(text) is some(level) { :known(level) } else { :unknown }
+  }
 }
 
 // What the pages called high, medium and low.
@@ -64,8 +66,6 @@ pub fn is_in_old_form(contents: [u8]) -> Bool {
     and costs.any(each => each.at("overhead").at("high").has_value())
 }
 
-// Thresholds with a number out of range, or an unknown level, are only out of date, so they're left
-// out.
 pub fn OldFile.to_saved(self) -> Saved {
   Saved {
     plan: Plan {
@@ -75,7 +75,7 @@ pub fn OldFile.to_saved(self) -> Saved {
       caution: @plan.caution,
       conditions: @plan.conditions,
     },
-    thresholds: @thresholds.map(entry => entry.to_thresholds()) catch _ { [] },
+    thresholds: read_thresholds(@thresholds, (_, feed) => feed.look_up()),
     is_old: true,
   }
 }
@@ -104,19 +104,10 @@ fn OldStep.to_step(self) -> Step {
   }
 }
 
-fn OldThresholds.to_thresholds(self) -> MeetingThresholds {
-  MeetingThresholds { meeting: @meeting, rungs: @rungs.map(rung => rung.to_rung()) }
+fn OldFeed.look_up(self) -> FoundFeed {
+  FoundFeed { count: @count, detail: @detail.to_level(), rate: @rate.to_level() }
 }
 
-fn OldRung.to_rung(self) -> SavedRung {
-  SavedRung {
-    rung: Size.of(@rung) else fail WrongThreshold {},
-    down_below_kbps: Total.of(@down_below_kbps) else fail WrongThreshold {},
-    up_at_kbps: @up_at_kbps,
-    receives: @receives.map((_, feed) => Feed {
-      count: Count.of(feed.count) else fail WrongThreshold {},
-      detail: feed.detail.level else fail WrongThreshold {},
-      rate: feed.rate.level else fail WrongThreshold {},
-    }),
-  }
+fn ReceivedLevel.to_level(self) -> Level? {
+  if self is :known(level) { level.to_level() } else { none }
 }

@@ -21,9 +21,6 @@ pub data MeetingThresholds { meeting: Text, rungs: List<SavedRung> }
 // `receives` is here so that a calling app needn't apply the steps itself.
 pub data SavedRung { rung: Size, down_below_kbps: Total, up_at_kbps: Int, receives: Call }
 
-// A file's thresholds have a number or a name that no save could have written.
-pub data WrongThreshold {}
-
 pub fn Saved.new(plan: Plan) -> Saved {
   claim result.plan == plan and not result.is_old
   claim result.thresholds.size == plan.meetings.size
@@ -91,6 +88,11 @@ pub proof fn settling_leaves_the_ladder_alone(plan: Plan, settle_seconds: u8, sp
 
 // A plan that was edited outside the program may no longer match its thresholds.
 pub fn Saved.is_up_to_date(self) -> Bool { @thresholds == Saved(@plan).thresholds }
+
+// Reading relies on this, since it leaves out thresholds that are wrong.
+pub proof fn missing_thresholds_are_out_of_date(saved: Saved) {
+  claim if saved.thresholds.is_empty() { not saved.is_up_to_date() }
+}
 
 pub fn Saved.to_json(self) -> Text { json.pretty(json.encode(NamedFile(self))) + "\n" }
 
