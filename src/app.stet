@@ -2,6 +2,7 @@
 part unsaved
 
 import ./connections
+import ./cost_mark { CostMark }
 import ./costs { Total, max_total }
 import ./fields { Field, parse_number }
 import ./ladder { Rung, rungs_for }
@@ -35,8 +36,7 @@ pub data App {
   page: Page = :ladder,
   rung: Size = 0,
   meeting: Size = 0,
-  cost_row: Size = 0,
-  cost_column: Size = 0,
+  cost_mark: CostMark = CostMark {},
   count_column: Size = 0,
   connection: Size = 0,
   second: Size = 0,
@@ -60,6 +60,15 @@ pub fn App.new(plan: Plan, notice: Str = "") -> App {
   App { plan, save_state: :kept(plan), notice }
 }
 
+// The view calls this before it draws a page, so nothing that edits the plan or moves a selection
+// has to. The mark waits for its own page, since further undos may bring its line back. The other
+// rows are only passed to a sheet, which keeps to the rows that it has.
+pub fn App.keep_selection_in_range(edit self) {
+  @rung = min(@rung, @plan.steps.size)
+  @meeting = min(@meeting, @plan.meetings.size - 1)
+  if @page is :costs { @cost_mark = @cost_mark.within(@plan.costs) }
+}
+
 pub fn App.current_meeting(self) -> read Meeting { @plan.meetings[@meeting] }
 
 pub fn App.rungs(self) -> List<Rung> { rungs_for(@plan, @current_meeting()) }
@@ -77,18 +86,11 @@ fn App.change<E>(edit self, apply: fn(edit Plan) fails E) {
   before = @plan
   apply(edit @plan)
   if @plan != before { @history.push(Frozen.of(before)) }
-  @keep_selection_in_plan()
 }
 
 pub fn App.undo(edit self) {
   before = @history.pop() else return @notice.add("There's nothing to undo.")
   @plan = before
-  @keep_selection_in_plan()
-}
-
-fn App.keep_selection_in_plan(edit self) {
-  @rung = min(@rung, @plan.steps.size)
-  @meeting = min(@meeting, @plan.meetings.size - 1)
 }
 
 // Adds a step below the selected rung, and selects it.
@@ -137,7 +139,7 @@ pub fn App.move_level(edit self, place: Place, by: Int) {
   to = Int(place.level) + by
   if not 0 <= to < place.list_in(@plan).size { return }
   @change(plan => plan = with_swap(plan, place, Level(to)))
-  @move_mark(place, by)
+  @mark_level(place, to)
 }
 
 pub fn App.ask_to_remove_level(edit self, place: Place) {
@@ -151,15 +153,11 @@ pub fn App.ask_to_remove_level(edit self, place: Place) {
 pub fn App.remove_level(edit self, place: Place) {
   @dialog = none
   @change(plan => plan = without_level(plan, place))
-  if place.level == place.list_in(@plan).size { @move_mark(place, -1) }
+  if place.level == place.list_in(@plan).size { @mark_level(place, place.level - 1) }
 }
 
-// Keeps the Costs page's mark on a level that's now this much further down its list.
-fn App.move_mark(edit self, place: Place, by: Int) {
-  match place.side {
-    :detail => @cost_row += by
-    :rate => @cost_column += by
-  }
+fn App.mark_level(edit self, place: Place, level: Int) {
+  @cost_mark.move_to(@plan.costs, Place { ..place, level: Level(level) })
 }
 
 // After the largest seed comes 0.
@@ -177,7 +175,7 @@ pub fn App.enter(edit self, field: Field, typed: Str) {
   meeting = @meeting
   @change(plan => field.set(edit plan, meeting, typed))
   if field is :name_of_copy { @meeting += 1 }
-  if field is :name_of_level_copy(place) { @move_mark(place, 1) }
+  if field is :name_of_level_copy(place) { @mark_level(place, place.level + 1) }
 }
 
 pub fn App.ask_for_speed(edit self) {

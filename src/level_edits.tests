@@ -131,7 +131,7 @@ test "steps and costs stay with their levels, whatever the keys do to the lists"
 
     first_row =
       Stream.all[..Int(place.stream)].sum(stream => before.costs.of(stream).details.size + 1)
-    (driver.app.cost_row, driver.app.cost_column) = if place.side is :detail {
+    (driver.app.cost_mark.row, driver.app.cost_mark.column) = if place.side is :detail {
       (first_row + place.level, 0)
     } else {
       (first_row, place.level)

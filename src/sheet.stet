@@ -12,7 +12,7 @@ pub data Heading { title: Text, align: ui.Align = :right }
 pub data Scrolling { pinned: Size = 1, focus: Size = 0 }
 
 // Each row has a cell for each heading. `summary` has lines to add if a column is left out. Returns
-// the row that's selected now.
+// the row that's selected now, which is the last if `selected` is past the end.
 pub fn show(
   headings: [Heading],
   rows: [List<Run>],

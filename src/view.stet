@@ -14,6 +14,7 @@ import ./sheet
 
 pub fn show(edit app: App) {
   ui.intercept_keys(event => intercept(edit app, event))
+  app.keep_selection_in_range()
 
   page_titles(app.page)
   ui.separator()

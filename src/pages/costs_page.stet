@@ -3,6 +3,7 @@ import unicode
 import extra/term_ui as ui
 import extra/tui { Run, Style }
 import ../app { App }
+import ../cost_mark { Line, lines_of }
 import ../costs { Costs }
 import ../fields { Field }
 import ../level_edits { Place }
@@ -10,22 +11,6 @@ import ../levels { Level, Side }
 import ../quality { Stream }
 import ../sheet { Heading, Scrolling }
 import ../words
-
-// A stream has a line for each level of detail, and then one with none, for its overhead.
-data Line { stream: Stream, detail: Level? }
-
-fn lines_of(costs: Costs) -> List<Line> {
-  var lines = List<Line>()
-  for stream in Stream.all {
-    for detail in 0..costs.of(stream).details.size {
-      lines.push(Line { stream, detail: Level(detail) })
-    }
-
-    lines.push(Line { stream, detail: none })
-  }
-
-  lines
-}
 
 const pinned = 2
 
@@ -38,43 +23,32 @@ table keys_for(side: Side) -> Keys {
 }
 
 pub fn show(edit app: App) {
+  mark = app.cost_mark
   lines = lines_of(app.plan.costs)
-  keep_mark_on_a_cost(edit app, lines)
   headings = headings_for(app.plan.costs)
   rate_width = widest_rate(app.plan.costs)
   rows = List.filled_by(lines.size, at => {
-    var cells = row(app, lines[at], at == app.cost_row, rate_width)
+    var cells = row(app, lines[at], at == mark.row, rate_width)
     cells.grow_to(headings.size, Run { text: "" })
     cells
   })
 
-  scrolling = Scrolling { pinned, focus: pinned + app.cost_column }
-  app.cost_row = sheet.show(headings, rows, app.cost_row, scrolling)
-  keep_mark_on_a_cost(edit app, lines)
+  scrolling = Scrolling { pinned, focus: pinned + mark.column }
+  app.cost_mark.row = sheet.show(headings, rows, mark.row, scrolling)
   ui.label("Each is in kbit/s, for one copy. The overhead is added to each copy that's sent.")
 
-  line = lines[app.cost_row]
+  (line, rate) = (lines[mark.row], Level(mark.column))
   if line.detail is some(level) {
     level_keys(edit app, Place { stream: line.stream, side: :detail, level })
   } else {
     ui.label("{words.stream_name(line.stream)}, overhead", style: Style { bold: true })
   }
 
-  level_keys(edit app, Place { stream: line.stream, side: :rate, level: Level(app.cost_column) })
+  level_keys(edit app, Place { stream: line.stream, side: :rate, level: rate })
 
-  if ui.is_pressed(:enter, help: "change the marked cost") {
-    app.ask_for(line.field(Level(app.cost_column)))
-  }
-
-  if ui.is_pressed(:left) and app.cost_column > 0 { app.cost_column -= 1 }
-  if ui.is_pressed(:right) { app.cost_column += 1 }
-}
-
-// Streams differ in how many rates they have, and an undo can take a level away.
-fn keep_mark_on_a_cost(edit app: App, lines: [Line]) {
-  app.cost_row = min(app.cost_row, lines.size - 1)
-  rate_count = app.plan.costs.of(lines[app.cost_row].stream).rates.size
-  app.cost_column = min(app.cost_column, rate_count - 1)
+  if ui.is_pressed(:enter, help: "change the marked cost") { app.ask_for(field_at(line, rate)) }
+  if ui.is_pressed(:left) and mark.column > 0 { app.cost_mark.column -= 1 }
+  if ui.is_pressed(:right) { app.cost_mark.column += 1 }
 }
 
 // Says which level is marked, even if the table has scrolled, and what can be done to it.
@@ -93,8 +67,9 @@ fn level_keys(edit app: App, place: Place) {
   if ui.is_pressed(:char(keys.down)) { app.move_level(place, 1) }
 }
 
-fn Line.field(self, rate: Level) -> Field {
-  if @detail is some(detail) { :media(@stream, detail, rate) } else { :overhead(@stream, rate) }
+fn field_at(line: Line, rate: Level) -> Field {
+  detail = line.detail else return :overhead(line.stream, rate)
+  :media(line.stream, detail, rate)
 }
 
 // Each stream has its own rates, so their names are in the cells.
@@ -136,8 +111,8 @@ fn row(app: App, line: Line, is_marked: Bool, rate_width: Int) -> List<Run> {
   ]
 
   for rate, name in costs.rates {
-    is_selected = is_marked and rate == app.cost_column
-    cost = words.marked(line.field(Level(rate)).value_in(app.plan, app.meeting), is_selected)
+    is_selected = is_marked and rate == app.cost_mark.column
+    cost = words.marked(field_at(line, Level(rate)).value_in(app.plan, app.meeting), is_selected)
     cells.push(Run {
       text: "{cost.pad_start(8)} at {unicode.pad_start(name, rate_width)}",
       style: Style { bold: is_selected, dim: line.detail is none and not is_selected },

@@ -7,8 +7,8 @@ import ../replay { Replay }
 import ../sheet { Heading }
 import ../timeline
 import ../words
+import ./caution_editor
 import ./meeting_picker
-import ./thresholds_page
 
 // How long a second of the replay takes to play.
 const second_length = 150ms
@@ -42,7 +42,7 @@ pub fn show(edit app: App) {
   ui.label(moment(app, selected), style: Style { color: :cyan })
   playback_keys(edit app)
 
-  thresholds_page.caution_line(edit app)
+  caution_editor.show(edit app)
   if ui.is_pressed(:char('p'), help: "peak speed") { app.ask_for(:peak) }
   if ui.is_pressed(:char('n'), help: "new seed") { app.next_seed() }
 }

@@ -5,6 +5,7 @@ import ../app { App }
 import ../sheet { Heading, Scrolling }
 import ../thresholds { thresholds_for }
 import ../words
+import ./caution_editor
 import ./meeting_picker
 
 const headings = [
@@ -27,20 +28,8 @@ pub fn show(edit app: App) {
     cells
   })
 
-  selected = min(app.threshold_row, rows.size - 1)
-  app.threshold_row = sheet.show(headings, rows, selected, Scrolling { pinned: 2, focus: 2 })
+  app.threshold_row =
+    sheet.show(headings, rows, app.threshold_row, Scrolling { pinned: 2, focus: 2 })
   ui.label("Below the last rung there's no call. It comes back as soon as that rung fits.")
-  caution_line(edit app)
-}
-
-// Shows the margin, the wait and the settling time, and lets the engineer change them.
-pub fn caution_line(edit app: App) {
-  caution = app.plan.caution
-  ui.label(
-    "A call steps up with a margin of {caution.margin_percent}%, after a wait of {caution.wait_seconds} s."
-      + " Settling: {caution.settle_seconds} s."
-  )
-  if ui.is_pressed(:char('m'), help: "margin") { app.ask_for(:margin) }
-  if ui.is_pressed(:char('w'), help: "wait") { app.ask_for(:wait) }
-  if ui.is_pressed(:char('t'), help: "settle") { app.ask_for(:settle) }
+  caution_editor.show(edit app)
 }
