@@ -174,7 +174,7 @@ pub fn App.ask_for(edit self, field: Field) {
 pub fn App.enter(edit self, field: Field, typed: Str) {
   meeting = @meeting
   @change(plan => field.set(edit plan, meeting, typed))
-  if field is :name_of_copy { @meeting += 1 }
+  if field is :name_of_meeting_copy { @meeting += 1 }
   if field is :name_of_level_copy(place) { @mark_level(place, place.level + 1) }
 }
 

@@ -18,8 +18,8 @@ pub type Field =
   | peak
   // These three belong to the meeting that's passed to the field's methods.
   | count(Stream)
-  | name
-  | name_of_copy
+  | meeting_name
+  | name_of_meeting_copy
 
 pub data Refused { reason: Text }
 
@@ -35,8 +35,8 @@ pub fn Field.title(self, costs: Costs) -> Text {
     :settle => "Settling time after a change, in seconds"
     :peak => "Peak speed of the made-up connections, in kbit/s"
     :count(stream) => "{words.stream_name(stream)}, how many are received"
-    :name => "The meeting's name"
-    :name_of_copy => "A name for the copy"
+    :meeting_name => "The meeting's name"
+    :name_of_meeting_copy => "A name for the copy"
   }
 }
 
@@ -53,9 +53,9 @@ pub fn Field.value_in(self, plan: Plan, meeting: Size) -> Text {
     :settle => plan.caution.settle_seconds
     :peak => plan.conditions.peak_kbps
     :count(stream) => plan.meetings[meeting].counts.of(stream)
-    :name => return plan.meetings[meeting].name
+    :meeting_name => return plan.meetings[meeting].name
     :level_name(place) => return place.name_in(plan)
-    :name_of_copy | :name_of_level_copy(_) => return ""
+    :name_of_meeting_copy | :name_of_level_copy(_) => return ""
   }
 
   value.with_commas()
@@ -85,11 +85,11 @@ pub fn Field.set(self, edit plan: Plan, meeting: Size, typed: Str) {
     :count(stream) => {
       plan.meetings[meeting].counts.of(stream) = Count(parse_number(typed, u16.max_value()))
     }
-    :name => if unicode.trim(typed) != plan.meetings[meeting].name {
+    :meeting_name => if unicode.trim(typed) != plan.meetings[meeting].name {
       others = plan.meetings[..meeting] + plan.meetings[meeting + 1..]
       plan.meetings[meeting].name = unused_name(others, typed)
     }
-    :name_of_copy => {
+    :name_of_meeting_copy => {
       copied = Meeting { ..plan.meetings[meeting], name: unused_name(plan.meetings, typed) }
       plan.meetings.insert(meeting + 1, copied)
     }

@@ -13,7 +13,7 @@ test "text that isn't a whole number in range is refused" {
 test "a number's field accepts the value that it shows" (drawn: DrawnPlan, drawn_field: Field) {
   plan = drawn.plan()
   field: Field = match drawn_field {
-    :name | :name_of_copy | :level_name(_) | :name_of_level_copy(_) => return
+    :meeting_name | :name_of_meeting_copy | :level_name(_) | :name_of_level_copy(_) => return
     :media(stream, detail, rate) =>
       :media(stream, listed(plan, stream, :detail, detail), listed(plan, stream, :rate, rate))
     :overhead(stream, rate) => :overhead(stream, listed(plan, stream, :rate, rate))

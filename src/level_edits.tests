@@ -6,8 +6,8 @@ import ./saved { Saved }
 type Action = add | rename | move_up | move_down | remove
 type Edits = List<(Action, Place)> where it.size <= 8
 
-// A plan as the ticket tells it. Each level has an id that never changes, which costs and steps
-// use.
+// A plain model of a plan, in which each level has an id that never changes. Costs and steps use
+// that id, so they can't be parted from their level.
 data Model {
   lists: Map<(Stream, Side), List<Int>> = Map(),
   names: List<Text> = [],

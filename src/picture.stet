@@ -86,6 +86,9 @@ table small_faces(detail: Grade) -> [Str; 2] {
   :low    => ["░▒▓▒░", "░▓▒▓░"]
 }
 
+// Each line of a slide is this wide.
+const slide_columns = 23
+
 table slide(detail: Grade) -> [Str; 5] {
   :high   => [
     "Plans for spring       ",
@@ -189,8 +192,11 @@ fn frame_number(look: Look, beats: Int) -> Int { beats / beats_per_frame(look.ra
 fn last_arrival(look: Look, beats: Int) -> Int { beats - beats % beats_per_frame(look.rate) }
 
 fn draw_screen(edit frame: Frame, look: Look, beats: Int) {
-  for row, line in slide(look.detail) { frame.put(0, row, line, Style { color: :cyan }) }
-  frame.put(last_arrival(look, beats) % 23, 5, "▲", Style { color: :red })
+  lines = slide(look.detail)
+  for row, line in lines { frame.put(0, row, line, Style { color: :cyan }) }
+
+  // A pointer moves along below the slide, and starts again at its right edge.
+  frame.put(last_arrival(look, beats) % slide_columns, lines.size, "▲", Style { color: :red })
 }
 
 fn draw_speaker(edit frame: Frame, look: Look, beats: Int) {

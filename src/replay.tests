@@ -100,7 +100,7 @@ fn Replay.story(self) -> Text {
   moves.join(", ")
 }
 
-test "settling times of 0 and 1 leave the Lecture's bursts as they were" {
+test "with a settling time of 0 or 1, the Lecture's changes can be a second or two apart" {
   replayed = sample_replay(lecture, :shared_line, settling_for(each(0, 1)))
   expect replayed.counts() == (12, 16, 91, 0)
   expect replayed.story().contains("0:49 on 3, 0:51 on 0")

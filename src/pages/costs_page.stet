@@ -7,7 +7,7 @@ import ../cost_mark { Line, lines_of }
 import ../costs { Costs }
 import ../fields { Field }
 import ../level_edits { Place }
-import ../levels { Level, Side }
+import ../levels { Level, Side, max_name_columns }
 import ../quality { Stream }
 import ../sheet { Heading, Scrolling }
 import ../words
@@ -51,12 +51,19 @@ pub fn show(edit app: App) {
   if ui.is_pressed(:right) { app.cost_mark.column += 1 }
 }
 
+// There's room for the longest that `words.level` gives, and a gap, so that the keys line up.
+const level_columns = "Thumbnails' detail ".size + max_name_columns + 2
+
 // Says which level is marked, even if the table has scrolled, and what can be done to it.
 fn level_keys(edit app: App, place: Place) {
   keys = keys_for(place.side)
   help = "{keys.add} add  {keys.rename} rename  {keys.remove} remove  {keys.up} move up  {keys.down} down"
   ui.row(() => {
-    ui.label(words.level(app.plan.costs, place), style: Style { bold: true }, width: :fixed(31))
+    ui.label(
+      words.level(app.plan.costs, place),
+      style: Style { bold: true },
+      width: :fixed(level_columns),
+    )
     ui.label(help, style: sheet.muted)
   })
 

@@ -25,8 +25,8 @@ pub fn show(edit app: App) {
     app.ask_for(:count(Stream.all[app.count_column]))
   }
 
-  if ui.is_pressed(:char('a'), help: "add a copy") { app.ask_for(:name_of_copy) }
-  if ui.is_pressed(:char('r'), help: "rename") { app.ask_for(:name) }
+  if ui.is_pressed(:char('a'), help: "add a copy") { app.ask_for(:name_of_meeting_copy) }
+  if ui.is_pressed(:char('r'), help: "rename") { app.ask_for(:meeting_name) }
   if ui.is_pressed(:char('x'), help: "remove") { app.remove_meeting() }
   if ui.is_pressed(:left) and app.count_column > 0 { app.count_column -= 1 }
   if ui.is_pressed(:right) and app.count_column + 1 < Stream.all.size { app.count_column += 1 }
