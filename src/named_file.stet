@@ -8,7 +8,7 @@ import ./connections { Conditions }
 import ./costs { Costs, Kbps, StreamCosts }
 import ./levels { Level, LevelName, LevelNames, Side, flaw_in_name, is_same_name, max_levels }
 import ./plan { Caution, Meetings, Plan }
-import ./quality { Call, Count, Cut, Feed, PerStream, Step, Stream }
+import ./quality { Count, Cut, Feed, PerStream, Step, Stream }
 import ./saved { MeetingThresholds, Saved, SavedRung }
 import ./written_thresholds { FoundFeed, WrittenRung, WrittenThresholds, read_thresholds }
 

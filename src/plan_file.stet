@@ -4,7 +4,6 @@ import file_changes { Snapshot }
 import file_details
 import io
 import ./app { App, Ending, FileTrouble, SaveRequest }
-import ./plan { Plan }
 import ./sample
 import ./saved { Saved }
 
